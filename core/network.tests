@@ -1,0 +1,26 @@
+test "nodes and edges are numbered in the order that they're added" {
+  var network = Network.new()
+  expect network.add_node(supply: 7) == 0
+  expect network.add_exit() == 1
+  expect network.add_node(supply: 2, waiting_limit: 0) == 2
+  expect network.add_edge(0, 1, transit: 3, capacity: 4) == 0
+  expect network.add_edge(2, 2, transit: 0, capacity: 0) == 1
+  expect network.total_supply == 9
+  expect network.edges[0] == Edge { from: 0, to: 1, transit: 3, capacity: 4 }
+}
+
+test "a bad number is refused, and changes nothing" {
+  var network = Network.new()
+  _ = network.add_node(supply: Int.max_value())
+  before = network
+  expect network.add_node(supply: -1) fails :negative_supply(-1)
+  expect network.add_node(waiting_limit: -2) fails :negative_waiting_limit(-2)
+  expect network.add_node(supply: 1) fails :total_supply_too_large
+  expect network.add_edge(-1, 0, transit: 1, capacity: 1) fails :unknown_node(-1)
+  expect network.add_edge(0, 1, transit: 1, capacity: 1) fails :unknown_node(1)
+  expect network.add_edge(0, 0, transit: -3, capacity: 1) fails :negative_transit(-3)
+  expect network.add_edge(0, 0, transit: 1, capacity: -4) fails :negative_capacity(-4)
+  expect network == before
+}
+
+expect "{InvalidInput.unknown_node(9)}" == "the network has no node 9"

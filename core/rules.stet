@@ -1,0 +1,94 @@
+// What a timetable means, and when it's allowed. The package's claims are written in these terms,
+// and none of its code calls them.
+//
+// A timetable has a row for each tick, which says how many units set out along each edge. Within a
+// tick, units arrive and may set out again, and then those that are left wait for the next tick.
+
+import ./network { Network }
+
+// Nothing is sent before tick 0, or after the timetable ends.
+pub spec fn sent(timetable: [List<Int>], tick: Int, edge: Int) -> Int {
+  if 0 <= tick < timetable.size and 0 <= edge < timetable[tick].size {
+    timetable[tick][edge]
+  } else {
+    0
+  }
+}
+
+// What one edge brings to a node in a tick, less what it takes away.
+pub spec fn gain(network: Network, timetable: [List<Int>], tick: Int, node: Int, edge: Int) -> Int {
+  link = network.edges.get(edge) else return 0
+  arriving = if link.to == node { sent(timetable, tick - link.transit, edge) } else { 0 }
+  leaving = if link.from == node { sent(timetable, tick, edge) } else { 0 }
+  arriving - leaving
+}
+
+// The units that are at a node when a tick ends.
+pub spec fn units_at(network: Network, timetable: [List<Int>], tick: Int, node: Int) -> Int {
+  decreases tick + 1
+
+  if not 0 <= node < network.nodes.size { return 0 }
+  if tick < 0 { return network.nodes[node].supply }
+  units_at(network, timetable, tick - 1, node)
+    + range_list(0, network.edges.size).sum(edge => gain(network, timetable, tick, node, edge))
+}
+
+// The units that have set out along an edge, and haven't arrived when a tick ends.
+pub spec fn units_on(network: Network, timetable: [List<Int>], tick: Int, edge: Int) -> Int {
+  link = network.edges.get(edge) else return 0
+  range_list(tick + 1 - link.transit, tick + 1).sum(start => sent(timetable, start, edge))
+}
+
+pub spec fn is_exit(network: Network, node: Int) -> Bool {
+  0 <= node < network.nodes.size and network.nodes[node].is_exit
+}
+
+pub spec fn waiting_at(network: Network, timetable: [List<Int>], tick: Int, node: Int) -> Int {
+  if is_exit(network, node) { 0 } else { units_at(network, timetable, tick, node) }
+}
+
+pub spec fn delivered_at(network: Network, timetable: [List<Int>], tick: Int, node: Int) -> Int {
+  if is_exit(network, node) { units_at(network, timetable, tick, node) } else { 0 }
+}
+
+pub spec fn total_waiting(network: Network, timetable: [List<Int>], tick: Int) -> Int {
+  range_list(0, network.nodes.size).sum(node => waiting_at(network, timetable, tick, node))
+}
+
+pub spec fn total_traveling(network: Network, timetable: [List<Int>], tick: Int) -> Int {
+  range_list(0, network.edges.size).sum(edge => units_on(network, timetable, tick, edge))
+}
+
+pub spec fn total_delivered(network: Network, timetable: [List<Int>], tick: Int) -> Int {
+  range_list(0, network.nodes.size).sum(node => delivered_at(network, timetable, tick, node))
+}
+
+// In this tick, no edge takes more than its capacity, and nothing comes back from an exit.
+pub spec fn keeps_capacities(network: Network, timetable: [List<Int>], tick: Int) -> Bool {
+  every edge, link in network.edges {
+    0 <= sent(timetable, tick, edge) <= if is_exit(network, link.from) { 0 } else { link.capacity }
+  }
+}
+
+// In this tick, no node sends more than it has, or is left with more than may wait there.
+pub spec fn keeps_waiting_limits(network: Network, timetable: [List<Int>], tick: Int) -> Bool {
+  every node, place in network.nodes {
+    units_at(network, timetable, tick, node) >= 0
+      and if place.waiting_limit is some(limit) {
+        units_at(network, timetable, tick, node) <= limit
+      }
+  }
+}
+
+// The timetable keeps every limit from tick 0 to `last`.
+pub spec fn is_legal(network: Network, timetable: [List<Int>], last: Int) -> Bool {
+  every tick in 0..=last {
+    keeps_capacities(network, timetable, tick) and keeps_waiting_limits(network, timetable, tick)
+  }
+}
+
+// The timetable gets everything out by `tick`, and keeps every limit on the way.
+pub spec fn finishes_by(network: Network, timetable: [List<Int>], tick: Int) -> Bool {
+  is_legal(network, timetable, tick)
+    and total_delivered(network, timetable, tick) == network.total_supply
+}

@@ -1,0 +1,116 @@
+// A cut divides the copies of the nodes, one for each tick, into those that are behind it and those
+// that are past it. If the exits are past it, no timetable delivers more than can get across.
+
+import ./network { Network }
+import ./rules { sent, gain, units_at, delivered_at, total_delivered, is_exit, is_legal }
+
+part cut_proof
+
+// `rows[tick][node]` is true of a copy that's past the cut. The last row goes on forever.
+pub data Cut { rows: List<List<Bool>> } where rows.size > 0
+
+pub fn Cut.last_tick(self) -> Size { @rows.size - 1 }
+
+// Says whether a unit that sets out along this edge at this tick crosses the cut.
+pub fn Cut.crosses_edge(self, network: Network, tick: Size, edge: Size) -> Bool {
+  link = network.edges[edge]
+  arrival = tick + min(link.transit, @last_tick() - tick)
+  not @rows[tick][link.from]
+    and @rows[arrival][link.to]
+    and link.capacity > 0
+    and not network.nodes[link.from].is_exit
+}
+
+// Says whether a unit that waits at this node from this tick to the next crosses the cut.
+pub fn Cut.crosses_wait(self, tick: Size, node: Size) -> Bool {
+  tick < @last_tick() and not @rows[tick][node] and @rows[tick + 1][node]
+}
+
+// Says whether every exit is past the cut at every tick from 0 to `last`.
+pub fn Cut.covers_exits(self, network: Network, last: Int) -> Bool {
+  claim if result {
+    every tick: Int {
+      if tick >= 0 and (tick <= last or last >= @last_tick()) { has_exits(network, self, tick) }
+    }
+  }
+
+  for tick in 0..min(last, @last_tick()) + 1 {
+    invariant every done in 0..tick { has_exits(network, self, done) }
+
+    for node, place in network.nodes {
+      if place.is_exit and not @rows[tick][node] { return false }
+    }
+  }
+
+  prove if last >= @last_tick() { has_exits(network, self, @last_tick()) }
+  true
+}
+
+// Returns the most units that can ever be past the cut, or none if nothing limits that.
+pub fn Cut.capacity(self, network: Network) -> i128? {
+  claim if result is some(most) { has_capacity(network, self, most) }
+
+  // An edge that crosses in the last row does so in every tick after it too.
+  if @edge_capacity(network, @last_tick()) != 0 { return none }
+  var total: i128 = 0
+  for tick in 0..@rows.size {
+    invariant total == room_until(network, self, tick - 1)
+    invariant every done in 0..tick { waits_are_limited(network, self, done) }
+
+    total += @edge_capacity(network, tick) + try @node_capacity(network, tick)
+  }
+
+  total
+}
+
+fn Cut.edge_capacity(self, network: Network, tick: Size) -> i128 {
+  require tick < @rows.size
+  claim result == room_on_edges(network, self, tick)
+
+  var total: i128 = 0
+  for edge, link in network.edges {
+    invariant total == range_list(0, edge).sum(done => room_on(network, self, tick, done))
+
+    if @crosses_edge(network, tick, edge) { total += link.capacity }
+  }
+
+  total
+}
+
+// Adds up what can be at the nodes that pass the cut at this tick: a supply, or units that waited.
+fn Cut.node_capacity(self, network: Network, tick: Size) -> i128? {
+  require tick < @rows.size
+  claim if result is some(total) {
+    total == room_at_nodes(network, self, tick) and waits_are_limited(network, self, tick)
+  }
+
+  var total: i128 = 0
+  for node, place in network.nodes {
+    invariant total == range_list(0, node).sum(done => room_at(network, self, tick, done))
+
+    if tick == 0 {
+      if @rows[0][node] { total += place.supply }
+    } else if @crosses_wait(tick - 1, node) {
+      total += try place.waiting_limit
+    }
+  }
+
+  total
+}
+
+// Whatever a legal timetable has delivered, it had to get past the cut.
+pub proof fn limits_deliveries(
+  network: Network,
+  cut: Cut,
+  most: Int,
+  timetable: [List<Int>],
+  tick: Int,
+) {
+  require has_capacity(network, cut, most), tick >= 0, has_exits(network, cut, tick)
+  require is_legal(network, timetable, tick)
+  claim total_delivered(network, timetable, tick) <= most
+
+  deliveries_are_past(network, cut, timetable, tick)
+  past_fits_room(network, cut, timetable, tick)
+  room_is_within_capacity(network, cut, tick)
+}

@@ -1,0 +1,292 @@
+// The proof that a cut limits deliveries. It follows the units that are past the cut: in each tick
+// they grow by no more than the room that crosses it, and they include all that are delivered.
+
+part of cut
+
+spec fn is_past(cut: Cut, tick: Int, node: Int) -> Bool {
+  if tick < 0 { return false }
+  row = cut.rows[min(tick, cut.rows.size - 1)]
+  0 <= node < row.size and row[node]
+}
+
+pub spec fn has_exits(network: Network, cut: Cut, tick: Int) -> Bool {
+  every node, place in network.nodes {
+    if place.is_exit { is_past(cut, tick, node) }
+  }
+}
+
+pub spec fn has_capacity(network: Network, cut: Cut, most: Int) -> Bool {
+  most == room_until(network, cut, cut.rows.size - 1)
+    and room_on_edges(network, cut, cut.rows.size - 1) == 0
+    and every tick in 0..cut.rows.size { waits_are_limited(network, cut, tick) }
+}
+
+spec fn passes_at(cut: Cut, tick: Int, node: Int) -> Bool {
+  is_past(cut, tick, node) and not is_past(cut, tick - 1, node)
+}
+
+spec fn waits_are_limited(network: Network, cut: Cut, tick: Int) -> Bool {
+  every node, place in network.nodes {
+    if tick > 0 and passes_at(cut, tick, node) { place.waiting_limit is not none }
+  }
+}
+
+// The room that crosses the cut.
+
+spec fn room_on(network: Network, cut: Cut, tick: Int, edge: Int) -> Int {
+  claim result >= 0
+
+  link = network.edges.get(edge) else return 0
+  crosses = not is_past(cut, tick, link.from) and is_past(cut, tick + link.transit, link.to)
+  if crosses and not is_exit(network, link.from) { link.capacity } else { 0 }
+}
+
+spec fn room_at(network: Network, cut: Cut, tick: Int, node: Int) -> Int {
+  claim result >= 0
+
+  place = network.nodes.get(node) else return 0
+  if not passes_at(cut, tick, node) { return 0 }
+  if tick == 0 { place.supply } else { place.waiting_limit else 0 }
+}
+
+spec fn room_on_edges(network: Network, cut: Cut, tick: Int) -> Int {
+  claim result >= 0
+
+  range_list(0, network.edges.size).sum(edge => room_on(network, cut, tick, edge))
+}
+
+spec fn room_at_nodes(network: Network, cut: Cut, tick: Int) -> Int {
+  claim result >= 0
+
+  range_list(0, network.nodes.size).sum(node => room_at(network, cut, tick, node))
+}
+
+spec fn room_until(network: Network, cut: Cut, tick: Int) -> Int {
+  decreases tick + 1
+
+  if tick < 0 { return 0 }
+  room_until(network, cut, tick - 1)
+    + room_on_edges(network, cut, tick)
+    + room_at_nodes(network, cut, tick)
+}
+
+// The units that are past the cut. One that's traveling counts as being where it will arrive.
+
+spec fn sent_past(network: Network, cut: Cut, timetable: [List<Int>], tick: Int, edge: Int) -> Int {
+  link = network.edges.get(edge) else return 0
+  if is_past(cut, tick + link.transit, link.to) { sent(timetable, tick, edge) } else { 0 }
+}
+
+spec fn past_on(network: Network, cut: Cut, timetable: [List<Int>], tick: Int, edge: Int) -> Int {
+  link = network.edges.get(edge) else return 0
+  range_list(tick + 1 - link.transit, tick + 1)
+    .sum(start => sent_past(network, cut, timetable, start, edge))
+}
+
+spec fn past_at(network: Network, cut: Cut, timetable: [List<Int>], tick: Int, node: Int) -> Int {
+  if is_past(cut, tick, node) { units_at(network, timetable, tick, node) } else { 0 }
+}
+
+spec fn total_past(network: Network, cut: Cut, timetable: [List<Int>], tick: Int) -> Int {
+  range_list(0, network.nodes.size).sum(node => past_at(network, cut, timetable, tick, node))
+    + range_list(0, network.edges.size).sum(edge => past_on(network, cut, timetable, tick, edge))
+}
+
+spec fn gain_past(
+  network: Network,
+  cut: Cut,
+  timetable: [List<Int>],
+  tick: Int,
+  node: Int,
+  edge: Int,
+) -> Int {
+  if is_past(cut, tick, node) { gain(network, timetable, tick, node, edge) } else { 0 }
+}
+
+spec fn gain_at(network: Network, cut: Cut, timetable: [List<Int>], tick: Int, node: Int) -> Int {
+  range_list(0, network.edges.size)
+    .sum(edge => gain_past(network, cut, timetable, tick, node, edge))
+}
+
+spec fn gain_from(network: Network, cut: Cut, timetable: [List<Int>], tick: Int, edge: Int) -> Int {
+  range_list(0, network.nodes.size)
+    .sum(node => gain_past(network, cut, timetable, tick, node, edge))
+}
+
+proof fn deliveries_are_past(network: Network, cut: Cut, timetable: [List<Int>], tick: Int) {
+  require has_exits(network, cut, tick), is_legal(network, timetable, tick), tick >= 0
+  claim total_delivered(network, timetable, tick) <= total_past(network, cut, timetable, tick)
+
+  prove every edge in 0..network.edges.size {
+    past_on(network, cut, timetable, tick, edge) >= 0
+  } by {
+    prove every start in tick + 1 - network.edges[edge].transit..tick + 1 {
+      sent_past(network, cut, timetable, start, edge) >= 0
+    }
+  }
+
+  prove every node in 0..network.nodes.size {
+    delivered_at(network, timetable, tick, node) <= past_at(network, cut, timetable, tick, node)
+  }
+}
+
+proof fn past_fits_room(network: Network, cut: Cut, timetable: [List<Int>], tick: Int) {
+  require every row in 0..cut.rows.size { waits_are_limited(network, cut, row) }
+  require is_legal(network, timetable, tick)
+  decreases tick + 1
+  claim total_past(network, cut, timetable, tick) <= room_until(network, cut, tick)
+
+  if tick < 0 {
+    prove every edge in 0..network.edges.size { past_on(network, cut, timetable, tick, edge) == 0 }
+    prove every node in 0..network.nodes.size { past_at(network, cut, timetable, tick, node) == 0 }
+  } else {
+    past_fits_room(network, cut, timetable, tick - 1)
+    past_grows_by_room(network, cut, timetable, tick)
+  }
+}
+
+proof fn past_grows_by_room(network: Network, cut: Cut, timetable: [List<Int>], tick: Int) {
+  require waits_are_limited(network, cut, tick), is_legal(network, timetable, tick), tick >= 0
+  claim total_past(network, cut, timetable, tick)
+    <= total_past(network, cut, timetable, tick - 1)
+      + room_on_edges(network, cut, tick)
+      + room_at_nodes(network, cut, tick)
+
+  nodes = range_list(0, network.nodes.size)
+  edges = range_list(0, network.edges.size)
+  prove nodes.sum(node => past_at(network, cut, timetable, tick, node))
+      <= nodes.sum(node => past_at(network, cut, timetable, tick - 1, node))
+        + nodes.sum(node => gain_at(network, cut, timetable, tick, node))
+        + room_at_nodes(network, cut, tick) by {
+    prove every node in nodes {
+      past_at(network, cut, timetable, tick, node)
+        <= past_at(network, cut, timetable, tick - 1, node)
+          + gain_at(network, cut, timetable, tick, node)
+          + room_at(network, cut, tick, node)
+    } by {
+      node_grows_by_room(network, cut, timetable, tick, node)
+    }
+  }
+
+  prove edges.sum(edge => past_on(network, cut, timetable, tick, edge))
+      <= edges.sum(edge => past_on(network, cut, timetable, tick - 1, edge))
+        - edges.sum(edge => gain_from(network, cut, timetable, tick, edge))
+        + room_on_edges(network, cut, tick) by {
+    prove every edge in edges {
+      past_on(network, cut, timetable, tick, edge)
+        <= past_on(network, cut, timetable, tick - 1, edge)
+          - gain_from(network, cut, timetable, tick, edge)
+          + room_on(network, cut, tick, edge)
+    } by {
+      edge_grows_by_room(network, cut, timetable, tick, edge)
+    }
+  }
+
+  // What the nodes gain, the edges lose.
+  sum_by_rows_or_columns(
+    nodes,
+    edges,
+    (node, edge) => gain_past(network, cut, timetable, tick, node, edge),
+    node => gain_at(network, cut, timetable, tick, node),
+    edge => gain_from(network, cut, timetable, tick, edge),
+  )
+}
+
+proof fn node_grows_by_room(
+  network: Network,
+  cut: Cut,
+  timetable: [List<Int>],
+  tick: Int,
+  node: Int,
+) {
+  require waits_are_limited(network, cut, tick), is_legal(network, timetable, tick), tick >= 0
+  require 0 <= node < network.nodes.size
+  claim past_at(network, cut, timetable, tick, node)
+    <= past_at(network, cut, timetable, tick - 1, node)
+      + gain_at(network, cut, timetable, tick, node)
+      + room_at(network, cut, tick, node)
+
+  prove gain_at(network, cut, timetable, tick, node)
+    == if is_past(cut, tick, node) {
+      units_at(network, timetable, tick, node) - units_at(network, timetable, tick - 1, node)
+    } else {
+      0
+    }
+
+  prove if tick > 0 { rules.keeps_waiting_limits(network, timetable, tick - 1) }
+}
+
+proof fn edge_grows_by_room(
+  network: Network,
+  cut: Cut,
+  timetable: [List<Int>],
+  tick: Int,
+  edge: Int,
+) {
+  require rules.keeps_capacities(network, timetable, tick), 0 <= edge < network.edges.size
+  claim past_on(network, cut, timetable, tick, edge)
+    <= past_on(network, cut, timetable, tick - 1, edge)
+      - gain_from(network, cut, timetable, tick, edge)
+      + room_on(network, cut, tick, edge)
+
+  gains_at_ends(network, cut, timetable, tick, edge, network.nodes.size)
+  prove past_on(network, cut, timetable, tick, edge)
+    == past_on(network, cut, timetable, tick - 1, edge)
+      + sent_past(network, cut, timetable, tick, edge)
+      - sent_past(network, cut, timetable, tick - network.edges[edge].transit, edge)
+}
+
+// An edge only changes the nodes at its two ends.
+proof fn gains_at_ends(
+  network: Network,
+  cut: Cut,
+  timetable: [List<Int>],
+  tick: Int,
+  edge: Int,
+  count: Int,
+) {
+  require 0 <= edge < network.edges.size, count >= 0
+  decreases count
+
+  spec link = network.edges[edge]
+  spec arriving = if link.to < count and is_past(cut, tick, link.to) {
+    sent(timetable, tick - link.transit, edge)
+  } else {
+    0
+  }
+
+  spec leaving = if link.from < count and is_past(cut, tick, link.from) {
+    sent(timetable, tick, edge)
+  } else {
+    0
+  }
+
+  claim range_list(0, count).sum(node => gain_past(network, cut, timetable, tick, node, edge))
+    == arriving - leaving
+
+  if count > 0 {
+    gains_at_ends(network, cut, timetable, tick, edge, count - 1)
+  }
+}
+
+// Room only adds up as time passes, and no more crosses after the cut's last row.
+proof fn room_is_within_capacity(network: Network, cut: Cut, tick: Int) {
+  spec last = cut.rows.size - 1
+
+  require room_on_edges(network, cut, last) == 0, tick >= 0
+  decreases max(tick - last, last - tick)
+
+  claim room_until(network, cut, tick) <= room_until(network, cut, last)
+
+  if tick < last {
+    room_is_within_capacity(network, cut, tick + 1)
+  } else if tick > last {
+    room_is_within_capacity(network, cut, tick - 1)
+    prove every edge in 0..network.edges.size {
+      room_on(network, cut, tick, edge) == room_on(network, cut, last, edge)
+    }
+
+    prove every node in 0..network.nodes.size { room_at(network, cut, tick, node) == 0 }
+    prove room_on_edges(network, cut, tick) == 0 and room_at_nodes(network, cut, tick) == 0
+  }
+}

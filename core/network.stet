@@ -26,6 +26,7 @@ pub type InvalidInput =
   | negative_waiting_limit(Int)
   | negative_transit(Int)
   | negative_capacity(Int)
+  | negative_horizon_limit(Int)
   | unknown_node(Int)
   | total_supply_too_large
 
@@ -36,6 +37,7 @@ InvalidInput is Shown {
       :negative_waiting_limit(n) => "a waiting limit can't be negative, but this one is {n}"
       :negative_transit(n) => "a transit time can't be negative, but this one is {n}"
       :negative_capacity(n) => "a capacity can't be negative, but this one is {n}"
+      :negative_horizon_limit(n) => "the horizon limit can't be negative, but it is {n}"
       :unknown_node(n) => "the network has no node {n}"
       :total_supply_too_large => "the supplies add up to more than an Int can hold"
     }

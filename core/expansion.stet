@@ -1,0 +1,206 @@
+// The search: a maximum flow in a copy of the network for each tick, grown a tick at a time.
+//
+// Each new tick keeps the flow so far, and adds paths to that tick's exits until none is left. A
+// path may reroute earlier units but never delays a delivery, so as many units as possible are out
+// by every tick, and the first tick at which none remain is the earliest finish.
+//
+// Paths are found backward from the exits. If a search reaches no supply, none will ever reach the
+// copies that it visited. Later searches skip those, and they're the far side of a minimum cut.
+//
+// Nothing here is proved. Its answers are checked by schedule.stet and bottleneck.stet.
+
+import ./cut { Cut }
+import ./network { Network }
+
+// The mark of a copy that no supply can reach any more.
+const cut_off = Int.max_value()
+
+// One tick's copy of the network. A node's mark is the number of the last search to visit it.
+type Layer { sent: List<Int>, waiting: List<Int>, marks: List<Int> }
+
+// A step of a path. The last two take back what the flow does so far, and so go back in time.
+type Step = deliver | send(Size) | wait | undo_send(Size) | undo_wait
+
+// A copy that a search has reached. Its step leads to the visit at position `next`.
+type Visit { tick: Size, node: Size, step: Step, next: Size }
+
+pub type Expansion {
+  network: Network,
+  incoming: List<List<Size>>,
+  outgoing: List<List<Size>>,
+  exits: List<Size>,
+  // Supply that has no path yet and waits at its node, where it counts in each layer's `waiting`.
+  reserve: List<Int>,
+  // Supply that has no path yet and is over its node's waiting limit, so must leave at tick 0.
+  overflow: List<Int>,
+  pub readonly undelivered: Int,
+  layers: List<Layer> = [],
+  search_count: Int = 0,
+  visits: List<Visit> = [],
+}
+
+pub fn Expansion.new(network: Network) -> Expansion {
+  var incoming = List.filled(network.nodes.size, List<Size>())
+  var outgoing = List.filled(network.nodes.size, List<Size>())
+  for edge, link in network.edges {
+    if link.capacity == 0 or network.nodes[link.from].is_exit { continue }
+    incoming[link.to].push(edge)
+    outgoing[link.from].push(edge)
+  }
+
+  var exits = List<Size>(), reserve = List<Int>(), overflow = List<Int>()
+  for node, place in network.nodes {
+    if place.is_exit { exits.push(node) }
+    staying = min(place.supply, place.waiting_limit else place.supply)
+    reserve.push(staying)
+    overflow.push(place.supply - staying)
+  }
+
+  Expansion {
+    network,
+    incoming,
+    outgoing,
+    exits,
+    reserve,
+    overflow,
+    undelivered: network.total_supply,
+  }
+}
+
+// The last tick that has been added.
+pub fn Expansion.horizon(self) -> Int { @layers.size - 1 }
+
+// Adds the next tick, and delivers as much as can be delivered in it.
+pub fn Expansion.add_tick(edit self) {
+  @layers.push(Layer {
+    sent: List.filled(@network.edges.size, 0),
+    waiting: @reserve,
+    marks: List.filled(@network.nodes.size, 0),
+  })
+
+  while @undelivered > 0 {
+    @start_at_exits()
+    source = @find_supply() else {
+      for visit in @visits { @layers[visit.tick].marks[visit.node] = cut_off }
+      return
+    }
+
+    @send_from(source)
+  }
+}
+
+// A minimum cut for the last tick that left some supply undelivered.
+pub fn Expansion.cut(self) -> Cut {
+  var rows = @layers.map(layer => layer.marks.map(mark => mark == cut_off))
+  rows.push(List.filled(@network.nodes.size, false))
+  Cut { rows }
+}
+
+pub fn Expansion.into_timetable(take self) -> List<List<Int>> {
+  var timetable = List<List<Int>>()
+  for layer in take @layers { timetable.push(layer.sent) }
+  timetable
+}
+
+fn Expansion.start_at_exits(edit self) {
+  @search_count += 1
+  @visits.clear()
+  for at in 0..@exits.size { @reach(@horizon(), @exits[at], :deliver, 0) }
+}
+
+// Searches breadth first, and returns the position of a visit at which there are units to send.
+// It never searches past such a visit, so no path disturbs the waiting of a node with a reserve.
+fn Expansion.find_supply(edit self) -> Size? {
+  var at: Size = 0
+  while at < @visits.size {
+    if @supply_at(@visits[at]) > 0 { return at }
+    @reach_neighbors(at)
+    at += 1
+  }
+
+  none
+}
+
+// Reaches each copy from which one more unit could get to this visit in one step.
+fn Expansion.reach_neighbors(edit self, at: Size) {
+  Visit { tick, node, .. } = @visits[at]
+  for position in 0..@outgoing[node].size {
+    edge = @outgoing[node][position]
+    link = @network.edges[edge]
+    if link.transit <= @horizon() - tick {
+      @reach(tick + link.transit, link.to, :undo_send(edge), at)
+    }
+  }
+
+  if tick < @horizon() { @reach(tick + 1, node, :undo_wait, at) }
+  for position in 0..@incoming[node].size {
+    edge = @incoming[node][position]
+    link = @network.edges[edge]
+    if link.transit <= tick { @reach(tick - link.transit, link.from, :send(edge), at) }
+  }
+
+  if tick > 0 { @reach(tick - 1, node, :wait, at) }
+}
+
+inline fn Expansion.reach(edit self, tick: Size, node: Size, step: Step, next: Size) {
+  visit = Visit { tick, node, step, next }
+  if @layers[tick].marks[node] >= @search_count or @room_for(visit) == 0 { return }
+  @layers[tick].marks[node] = @search_count
+  @visits.push(visit)
+}
+
+// How many more units can take this visit's step.
+inline fn Expansion.room_for(self, visit: Visit) -> Int {
+  Visit { tick, node, .. } = visit
+  match visit.step {
+    :deliver => @undelivered
+    :send(edge) => @network.edges[edge].capacity - @layers[tick].sent[edge]
+    :wait =>
+      (@network.nodes[node].waiting_limit else @network.total_supply) - @layers[tick].waiting[node]
+    :undo_send(edge) => @layers[tick - @network.edges[edge].transit].sent[edge]
+    :undo_wait => @layers[tick - 1].waiting[node]
+  }
+}
+
+fn Expansion.has_overflow(self, visit: Visit) -> Bool {
+  visit.tick == 0 and @overflow[visit.node] > 0
+}
+
+fn Expansion.supply_at(self, visit: Visit) -> Int {
+  if @has_overflow(visit) { @overflow[visit.node] } else { @reserve[visit.node] }
+}
+
+// Sends as many units as fit along the path from this visit to an exit.
+fn Expansion.send_from(edit self, source: Size) {
+  start = @visits[source]
+  var amount = @supply_at(start), visit = start
+  while visit.step is not :deliver {
+    amount = min(amount, @room_for(visit))
+    visit = @visits[visit.next]
+  }
+
+  if @has_overflow(start) {
+    @overflow[start.node] -= amount
+  } else {
+    @reserve[start.node] -= amount
+    for edit layer in @layers[start.tick..] { layer.waiting[start.node] -= amount }
+  }
+
+  visit = start
+  loop {
+    @take_step(visit, amount)
+    if visit.step is :deliver { return }
+    visit = @visits[visit.next]
+  }
+}
+
+fn Expansion.take_step(edit self, visit: Visit, amount: Int) {
+  Visit { tick, node, .. } = visit
+  match visit.step {
+    :deliver => @undelivered -= amount
+    :send(edge) => @layers[tick].sent[edge] += amount
+    :wait => @layers[tick].waiting[node] += amount
+    :undo_send(edge) => @layers[tick - @network.edges[edge].transit].sent[edge] -= amount
+    :undo_wait => @layers[tick - 1].waiting[node] -= amount
+  }
+}

@@ -1,0 +1,111 @@
+// Small networks whose answers were worked out by hand.
+
+import quickest { Bottleneck, FullEdge, FullNode, Network, Plan, Ticks, solve }
+
+fn plan_for(network: Network, horizon_limit: Int = 100) -> Plan {
+  :finished(plan) = solve(network, horizon_limit) else panic("it didn't finish")
+  plan
+}
+
+fn obstacle_in(network: Network, horizon_limit: Int) -> Bottleneck {
+  :horizon_reached(found) = solve(network, horizon_limit) else panic("it finished")
+  found
+}
+
+fn full_edge(edge: Size, first: Size, last: Size) -> FullEdge {
+  FullEdge { edge, ticks: Ticks { first, last } }
+}
+
+// Node 0 is a room, and node 1 is the exit.
+fn one_door(supply: Int, transit: Int, capacity: Int) -> Network {
+  var network = Network.new()
+  room = network.add_node(supply)
+  street = network.add_exit()
+  _ = network.add_edge(room, street, transit, capacity)
+  network
+}
+
+test "a room empties through one door" {
+  plan = plan_for(one_door(supply: 10, transit: 2, capacity: 3))
+  expect plan.schedule.finish == 5
+  expect plan.schedule.departures == [[3], [3], [3], [1], [0], [0]]
+  expect plan.schedule.waiting.map(row => row[0]) == [7, 4, 1, 0, 0, 0]
+  expect plan.schedule.traveling == [3, 6, 6, 4, 1, 0]
+  expect plan.schedule.delivered == [0, 0, 3, 6, 9, 10]
+
+  found = plan.bottleneck else panic("there's no bottleneck")
+  expect found.horizon == 4 and found.at_most == 9 and not found.holds_forever
+  expect found.full_edges == [full_edge(0, 0, 2)] and found.held_nodes == [0]
+}
+
+test "a plan may finish at the horizon limit, but not after it" {
+  network = one_door(supply: 10, transit: 2, capacity: 3)
+  expect plan_for(network, 5).schedule.finish == 5
+  expect obstacle_in(network, 4).at_most == 9
+  expect obstacle_in(network, 0).at_most == 0
+  expect solve(network, -1) fails :negative_horizon_limit(-1)
+}
+
+test "a long, wide route is only used when the crowd is large enough" {
+  (supply, finish, by_long_route) = each((4, 4, 0), (50, 10, 40))
+  var network = one_door(supply, transit: 1, capacity: 1)
+  long = network.add_edge(0, 1, transit: 9, capacity: 20)
+  schedule = plan_for(network).schedule
+  expect schedule.finish == finish
+  expect schedule.departures.sum(row => row[long]) == by_long_route
+}
+
+test "a unit gives up its quickest route to one that has no other" {
+  var network = Network.new()
+  near = network.add_node(supply: 3)
+  far = network.add_node(supply: 3)
+  gate = network.add_node(waiting_limit: 0)
+  front = network.add_exit()
+  back = network.add_exit()
+  _ = network.add_edge(near, gate, transit: 0, capacity: 3)
+  _ = network.add_edge(far, gate, transit: 0, capacity: 3)
+  _ = network.add_edge(gate, front, transit: 1, capacity: 1)
+  detour = network.add_edge(near, back, transit: 3, capacity: 3)
+  schedule = plan_for(network).schedule
+  expect schedule.delivered == [0, 1, 2, 6]
+  expect schedule.departures[0][detour] == 3
+}
+
+// All 5 have to leave the train at once, for a platform whose stairs take 1 a tick.
+fn station(platform_limit: Int) -> Network {
+  var network = Network.new()
+  train = network.add_node(supply: 5, waiting_limit: 0)
+  platform = network.add_node(waiting_limit: platform_limit)
+  street = network.add_exit()
+  _ = network.add_edge(train, platform, transit: 1, capacity: 5)
+  _ = network.add_edge(platform, street, transit: 1, capacity: 1)
+  network
+}
+
+test "supply that can't wait where it starts waits further on" {
+  expect plan_for(station(4)).schedule.waiting.map(row => row[1]) == [0, 4, 3, 2, 1, 0, 0]
+}
+
+test "a waiting limit can force a slower route" {
+  var network = station(3)
+  _ = network.add_edge(0, 2, transit: 20, capacity: 1)
+  plan = plan_for(network)
+  expect plan.schedule.finish == 20
+
+  found = plan.bottleneck else panic("there's no bottleneck")
+  expect found.at_most == 4 and found.full_edges == [full_edge(1, 1, 1)]
+  expect found.full_nodes.has(FullNode { node: 1, ticks: Ticks { first: 1, last: 1 } })
+}
+
+test "with nothing to move, or no distance to go, the finish is tick 0" {
+  plan = plan_for(each(Network.new(), one_door(0, 5, 0), one_door(7, 0, 7)), 0)
+  expect plan.schedule.finish == 0 and plan.bottleneck is none
+}
+
+test "the largest numbers don't overflow" {
+  most = Int.max_value()
+  var network = one_door(supply: most, transit: 1, capacity: most - 1)
+  _ = network.add_edge(0, 1, transit: most, capacity: most)
+  _ = network.add_edge(0, 0, transit: 0, capacity: most)
+  expect plan_for(network, most).schedule.delivered == [0, most - 1, most]
+}

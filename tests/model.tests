@@ -1,0 +1,153 @@
+// Compares `solve` with a plain version, which builds the whole network of copies for each horizon
+// and gives it to the graph library's maximum flow.
+
+import graph
+import quickest { Bottleneck, Network, Schedule, solve }
+import random
+
+type Limit = supply(Size) | edge(Size) | node(Size) | unlimited
+type Arc { from: Int, to: Int, capacity: Int, limit: Limit, tick: Int }
+
+const source = 0
+const sink = 1
+
+fn copy_of(network: Network, node: Int, tick: Int) -> Int { 2 + tick * network.nodes.size + node }
+
+fn arcs_until(network: Network, horizon: Int) -> List<Arc> {
+  plenty = network.total_supply + 1
+  var arcs = List<Arc>()
+  for tick in 0..=horizon {
+    for node, place in network.nodes {
+      here = copy_of(network, node, tick)
+      if tick == 0 {
+        arcs.push(Arc {
+          from: source,
+          to: here,
+          capacity: place.supply,
+          limit: :supply(node),
+          tick,
+        })
+      }
+
+      if place.is_exit {
+        arcs.push(Arc { from: here, to: sink, capacity: plenty, limit: :unlimited, tick })
+      } else if tick < horizon {
+        to = copy_of(network, node, tick + 1)
+        capacity = place.waiting_limit else plenty
+        arcs.push(Arc { from: here, to, capacity, limit: :node(node), tick })
+      }
+    }
+
+    for edge, link in network.edges {
+      if tick + link.transit > horizon or network.nodes[link.from].is_exit { continue }
+      from = copy_of(network, link.from, tick)
+      to = copy_of(network, link.to, tick + link.transit)
+      arcs.push(Arc { from, to, capacity: link.capacity, limit: :edge(edge), tick })
+    }
+  }
+
+  arcs
+}
+
+fn most_through(network: Network, horizon: Int, arcs: [Arc]) -> Int {
+  ends = arcs.map(arc => (arc.from, arc.to))
+  copies = graph.Network.from_edges(copy_of(network, 0, horizon + 1), ends) else panic("a bad arc")
+  copies.max_flow(source, sink, arcs.map(arc => u32(arc.capacity))).total
+}
+
+fn most_out_by(network: Network, horizon: Int) -> Int {
+  most_through(network, horizon, arcs_until(network, horizon))
+}
+
+fn is_listed(found: Bottleneck, arc: Arc) -> Bool {
+  match arc.limit {
+    :supply(node) => found.cleared_nodes.has(node)
+    :edge(edge) => found.full_edges.any(
+      full => full.edge == edge and full.ticks.first <= arc.tick <= full.ticks.last
+    )
+    :node(node) => found.full_nodes.any(
+      full => full.node == node and full.ticks.first <= arc.tick <= full.ticks.last
+    )
+    :unlimited => false
+  }
+}
+
+// Its number is exact, what it lists adds up to that, and nothing gets out without what it lists.
+fn check_bottleneck(network: Network, found: Bottleneck) {
+  horizon = if found.holds_forever { found.horizon + 20 } else { found.horizon }
+  arcs = arcs_until(network, horizon)
+  expect found.at_most == most_through(network, horizon, arcs)
+  expect found.at_most == arcs.filter(arc => is_listed(found, arc)).sum(arc => arc.capacity)
+  expect most_through(network, horizon, arcs.filter(arc => not is_listed(found, arc))) == 0
+  for node, place in network.nodes {
+    expect found.held_nodes.has(node) == (place.supply > 0 and not found.cleared_nodes.has(node))
+  }
+}
+
+// Counts each tick afresh from the departures.
+fn check_schedule(network: Network, schedule: Schedule) {
+  for tick in 0..=schedule.finish {
+    var units = network.nodes.map(node => node.supply), traveling = 0, delivered = 0
+    for edge, link in network.edges {
+      expect 0 <= schedule.departures[tick][edge] <= link.capacity
+      for start in 0..=tick {
+        amount = schedule.departures[start][edge]
+        units[link.from] -= amount
+        if start + link.transit <= tick { units[link.to] += amount } else { traveling += amount }
+      }
+    }
+
+    for node, place in network.nodes {
+      expect 0 <= units[node] <= (place.waiting_limit else network.total_supply)
+      if place.is_exit { delivered += replace(edit units[node], 0) }
+    }
+
+    expect schedule.waiting[tick] == units
+    expect schedule.traveling[tick] == traveling and schedule.delivered[tick] == delivered
+    expect units.sum() + traveling + delivered == network.total_supply
+    expect delivered == most_out_by(network, tick)
+    expect (delivered == network.total_supply) == (tick == schedule.finish)
+  }
+}
+
+fn check(network: Network, horizon_limit: Int) {
+  match solve(network, horizon_limit) {
+    :finished(plan) => {
+      check_schedule(network, plan.schedule)
+      if plan.bottleneck is some(found) { check_bottleneck(network, found) }
+    }
+    :horizon_reached(found) => {
+      expect most_out_by(network, horizon_limit) < network.total_supply
+      check_bottleneck(network, found)
+    }
+  }
+}
+
+// It may have loops, parallel edges, closed edges, edges out of exits and overfull nodes.
+fn random_network(edit rng: random.Rng) -> Network {
+  var network = Network.new()
+  for _ in 0..1 + rng.below(8) {
+    supply = if rng.below(2) == 0 { rng.below(12) } else { 0 }
+    _ = network.add_node(supply, if rng.below(2) == 0 { rng.below(6) } else { none })
+  }
+
+  for _ in 0..1 + rng.below(2) { _ = network.add_exit() }
+
+  size = network.nodes.size
+  transits = 1 + rng.below(6)
+  for _ in 0..size + rng.below(5 * size) {
+    _ = network.add_edge(rng.below(size), rng.below(size), rng.below(transits), rng.below(5))
+  }
+
+  network
+}
+
+test "random networks agree with the plain version" {
+  var rng = random.new(u64(each(0..20)))
+  for _ in 0..200 { check(random_network(edit rng), rng.below(30)) }
+}
+
+test "generated networks agree with the plain version" (seed: u64) {
+  var rng = random.new(seed)
+  check(random_network(edit rng), rng.below(30))
+}

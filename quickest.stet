@@ -63,11 +63,19 @@ pub fn solve(network: Network, horizon_limit: Int) -> Outcome fails InvalidInput
 
   if horizon_limit < 0 { fail :negative_horizon_limit(horizon_limit) }
 
-  var search = Expansion.new(network)
+  var search = Expansion.new(network), next_look = 0
   loop {
     search.add_tick()
     if search.undelivered == 0 {
       return :finished(checked_plan(network, search, horizon_limit))
+    }
+
+    // Stop early if more ticks can't help. Finding out may visit every copy, so it's done rarely.
+    if search.horizon() == min(next_look, horizon_limit) {
+      next_look = 2 * next_look + 1
+      if search.final_cut() is some(cut) {
+        return :horizon_reached(checked_bottleneck(network, cut, horizon_limit))
+      }
     }
 
     if search.horizon() == horizon_limit {

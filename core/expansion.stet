@@ -9,6 +9,7 @@
 //
 // Nothing here is proved. Its answers are checked by schedule.stet and bottleneck.stet.
 
+import graph
 import ./cut { Cut }
 import ./network { Network }
 
@@ -94,6 +95,36 @@ pub fn Expansion.cut(self) -> Cut {
   var rows = @layers.map(layer => layer.marks.map(mark => mark == cut_off))
   rows.push(List.filled(@network.nodes.size, false))
   Cut { rows }
+}
+
+// Returns a cut that holds for every horizon, if no more ticks could deliver any more. That's so
+// when no supply can get beyond the horizon at a node that has a route to an exit.
+pub fn Expansion.final_cut(edit self) -> Cut? {
+  has_route = @nodes_with_routes()
+  horizon = @horizon()
+  @start_at_exits()
+  for node in 0..has_route.size {
+    if not has_route[node] { continue }
+    if @reserve[node] > 0 { return none }
+    @reach(horizon, node, :wait, 0)
+    for position in 0..@incoming[node].size {
+      edge = @incoming[node][position]
+      link = @network.edges[edge]
+      for tick in max(horizon + 1 - link.transit, 0)..=horizon {
+        @reach(tick, link.from, :send(edge), 0)
+      }
+    }
+  }
+
+  if @find_supply() is not none { return none }
+  var rows = @layers.map(layer => layer.marks.map(mark => mark >= @search_count))
+  rows.push(has_route)
+  Cut { rows }
+}
+
+fn Expansion.nodes_with_routes(self) -> List<Bool> {
+  successors = @outgoing.map(edges => edges.map(edge => Int(@network.edges[edge].to)))
+  graph.Graph.of_lists(successors).ancestors(@network.nodes.map(node => node.is_exit))
 }
 
 pub fn Expansion.into_timetable(take self) -> List<List<Int>> {

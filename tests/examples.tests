@@ -109,3 +109,45 @@ test "the largest numbers don't overflow" {
   _ = network.add_edge(0, 0, transit: 0, capacity: most)
   expect plan_for(network, most).schedule.delivered == [0, most - 1, most]
 }
+
+test "a supply with no way out is reported without trying every tick" {
+  var network = one_door(supply: 10, transit: 2, capacity: 3)
+  cellar = network.add_node(supply: 2)
+  _ = network.add_edge(0, cellar, transit: 1, capacity: 5)
+  _ = network.add_edge(cellar, 0, transit: 1, capacity: 0)
+  found = obstacle_in(network, Int.max_value())
+  expect found.holds_forever and found.horizon == Int.max_value() and found.at_most == 10
+  expect found.held_nodes == [cellar] and found.cleared_nodes == [0]
+  expect found.full_edges.is_empty() and found.full_nodes.is_empty()
+}
+
+test "a network with no exit is never emptied" {
+  var network = Network.new()
+  _ = network.add_node(supply: 1)
+  found = obstacle_in(network, each(0, Int.max_value()))
+  expect found.holds_forever and found.at_most == 0
+}
+
+test "no horizon helps a crowd that has nowhere to wait" {
+  found = obstacle_in(station(3), Int.max_value())
+  expect found.holds_forever and found.at_most == 4
+  expect found.full_edges == [full_edge(1, 1, 1)]
+  expect found.full_nodes == [
+    FullNode { node: 0, ticks: Ticks { first: 0, last: 0 } },
+    FullNode { node: 1, ticks: Ticks { first: 1, last: 1 } },
+  ]
+}
+
+test "a long quiet spell isn't mistaken for a dead end" {
+  network = one_door(supply: 1, transit: 5000, capacity: 1)
+  expect plan_for(network, Int.max_value()).schedule.finish == 5000
+  expect not obstacle_in(network, 4999).holds_forever
+}
+
+test "a room that's exactly full isn't mistaken for a dead end" {
+  var network = Network.new()
+  room = network.add_node(supply: 4, waiting_limit: 4)
+  street = network.add_exit()
+  _ = network.add_edge(room, street, transit: 3, capacity: 1)
+  expect plan_for(network).schedule.finish == 6
+}

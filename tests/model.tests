@@ -151,3 +151,13 @@ test "generated networks agree with the plain version" (seed: u64) {
   var rng = random.new(seed)
   check(random_network(edit rng), rng.below(30))
 }
+
+test "with no horizon limit, a search finishes or shows that it never can" {
+  var rng = random.new(u64(each(0..10)))
+  for _ in 0..200 {
+    network = random_network(edit rng)
+    if solve(network, Int.max_value()) is :horizon_reached(found) {
+      expect found.holds_forever and found.at_most == most_out_by(network, 150)
+    }
+  }
+}

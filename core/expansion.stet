@@ -10,6 +10,7 @@
 // Nothing here is proved. Its answers are checked by schedule.stet and bottleneck.stet.
 
 import graph
+import ./agenda { Agenda }
 import ./cut { Cut }
 import ./network { Network }
 
@@ -30,14 +31,19 @@ pub type Expansion {
   incoming: List<List<Size>>,
   outgoing: List<List<Size>>,
   exits: List<Size>,
+  // Whether each node has a route to an exit, given enough time.
+  has_route: List<Bool>,
   // Supply that has no path yet and waits at its node, where it counts in each layer's `waiting`.
   reserve: List<Int>,
   // Supply that has no path yet and is over its node's waiting limit, so must leave at tick 0.
   overflow: List<Int>,
   pub readonly undelivered: Int,
   layers: List<Layer> = [],
+  // The paths that delivered something in the last tick.
+  paths: List<List<Visit>> = [],
   search_count: Int = 0,
   visits: List<Visit> = [],
+  agenda: Agenda,
 }
 
 pub fn Expansion.new(network: Network) -> Expansion {
@@ -57,14 +63,17 @@ pub fn Expansion.new(network: Network) -> Expansion {
     overflow.push(place.supply - staying)
   }
 
+  links = graph.Graph.of_lists(outgoing.map(edges => edges.map(at => Int(network.edges[at].to))))
   Expansion {
     network,
     incoming,
     outgoing,
     exits,
+    has_route: links.ancestors(network.nodes.map(node => node.is_exit)),
     reserve,
     overflow,
     undelivered: network.total_supply,
+    agenda: Agenda.new(links),
   }
 }
 
@@ -79,14 +88,24 @@ pub fn Expansion.add_tick(edit self) {
     marks: List.filled(@network.nodes.size, 0),
   })
 
+  // Most ticks are like the one before, so its paths are tried again, a tick later.
+  for path in take replace(edit @paths, []) {
+    @send_along(path.map(visit => Visit { ..visit, tick: visit.tick + 1 }))
+  }
+
+  @agenda.aim(List.filled_by(@reserve.size, node => @reserve[node] + @overflow[node]))
+
+  // Guided searches could take a path for each unit. The number of breadth-first ones doesn't
+  // depend on the quantities, so they take over if a tick goes on for long.
+  guided_until = @search_count + @network.edges.size
   while @undelivered > 0 {
-    @start_at_exits()
+    @start_at_exits(is_guided: @search_count < guided_until)
     source = @find_supply() else {
       for visit in @visits { @layers[visit.tick].marks[visit.node] = cut_off }
       return
     }
 
-    @send_from(source)
+    @send_along(@path_from(source))
   }
 }
 
@@ -100,11 +119,10 @@ pub fn Expansion.cut(self) -> Cut {
 // Returns a cut that holds for every horizon, if no more ticks could deliver any more. That's so
 // when no supply can get beyond the horizon at a node that has a route to an exit.
 pub fn Expansion.final_cut(edit self) -> Cut? {
-  has_route = @nodes_with_routes()
   horizon = @horizon()
-  @start_at_exits()
-  for node in 0..has_route.size {
-    if not has_route[node] { continue }
+  @start_at_exits(is_guided: false)
+  for node in 0..@has_route.size {
+    if not @has_route[node] { continue }
     if @reserve[node] > 0 { return none }
     @reach(horizon, node, :wait, 0)
     for position in 0..@incoming[node].size {
@@ -118,13 +136,8 @@ pub fn Expansion.final_cut(edit self) -> Cut? {
 
   if @find_supply() is not none { return none }
   var rows = @layers.map(layer => layer.marks.map(mark => mark >= @search_count))
-  rows.push(has_route)
+  rows.push(@has_route)
   Cut { rows }
-}
-
-fn Expansion.nodes_with_routes(self) -> List<Bool> {
-  successors = @outgoing.map(edges => edges.map(edge => Int(@network.edges[edge].to)))
-  graph.Graph.of_lists(successors).ancestors(@network.nodes.map(node => node.is_exit))
 }
 
 pub fn Expansion.into_timetable(take self) -> List<List<Int>> {
@@ -133,20 +146,19 @@ pub fn Expansion.into_timetable(take self) -> List<List<Int>> {
   timetable
 }
 
-fn Expansion.start_at_exits(edit self) {
+fn Expansion.start_at_exits(edit self, is_guided: Bool) {
   @search_count += 1
   @visits.clear()
+  @agenda.restart(is_guided)
   for at in 0..@exits.size { @reach(@horizon(), @exits[at], :deliver, 0) }
 }
 
-// Searches breadth first, and returns the position of a visit at which there are units to send.
+// Runs the search, and returns the position of a visit at which there are units to send.
 // It never searches past such a visit, so no path disturbs the waiting of a node with a reserve.
 fn Expansion.find_supply(edit self) -> Size? {
-  var at: Size = 0
-  while at < @visits.size {
+  while @agenda.next() is some(at) {
     if @supply_at(@visits[at]) > 0 { return at }
     @reach_neighbors(at)
-    at += 1
   }
 
   none
@@ -177,6 +189,7 @@ inline fn Expansion.reach(edit self, tick: Size, node: Size, step: Step, next: S
   visit = Visit { tick, node, step, next }
   if @layers[tick].marks[node] >= @search_count or @room_for(visit) == 0 { return }
   @layers[tick].marks[node] = @search_count
+  @agenda.add(node, @visits.size)
   @visits.push(visit)
 }
 
@@ -201,14 +214,22 @@ fn Expansion.supply_at(self, visit: Visit) -> Int {
   if @has_overflow(visit) { @overflow[visit.node] } else { @reserve[visit.node] }
 }
 
-// Sends as many units as fit along the path from this visit to an exit.
-fn Expansion.send_from(edit self, source: Size) {
-  start = @visits[source]
-  var amount = @supply_at(start), visit = start
-  while visit.step is not :deliver {
-    amount = min(amount, @room_for(visit))
+// The visits that lead from this one to an exit.
+fn Expansion.path_from(self, source: Size) -> List<Visit> {
+  var path = List<Visit>(), visit = @visits[source]
+  loop {
+    path.push(visit)
+    if visit.step is :deliver { return path }
     visit = @visits[visit.next]
   }
+}
+
+// Sends as many units as fit along a path, and remembers it if any did.
+fn Expansion.send_along(edit self, take path: List<Visit>) {
+  start = path[0]
+  var amount = @supply_at(start)
+  for visit in path { amount = min(amount, @room_for(visit)) }
+  if amount == 0 { return }
 
   if @has_overflow(start) {
     @overflow[start.node] -= amount
@@ -217,12 +238,8 @@ fn Expansion.send_from(edit self, source: Size) {
     for edit layer in @layers[start.tick..] { layer.waiting[start.node] -= amount }
   }
 
-  visit = start
-  loop {
-    @take_step(visit, amount)
-    if visit.step is :deliver { return }
-    visit = @visits[visit.next]
-  }
+  for visit in path { @take_step(visit, amount) }
+  @paths.push(path)
 }
 
 fn Expansion.take_step(edit self, visit: Visit, amount: Int) {

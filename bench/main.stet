@@ -1,0 +1,76 @@
+// Times `solve` on large networks of several shapes. To run just one, pass its name.
+
+import quickest { Network, solve }
+import random
+
+// A square floor with two-way passages, a crowd in every `spacing`th room, and exits along one
+// wall.
+fn floor(side: Int, spacing: Int, crowd: Int, exit_count: Int) -> Network {
+  var network = Network.new(), rng = random.new(1)
+  for room in 0..side * side {
+    _ = network.add_node(if room % spacing == 0 { crowd } else { 0 }, waiting_limit: crowd)
+  }
+
+  for room in 0..side * side {
+    if room % side > 0 { join(edit network, edit rng, room, room - 1) }
+    if room >= side { join(edit network, edit rng, room, room - side) }
+  }
+
+  for door in 0..exit_count {
+    street = network.add_exit()
+    _ = network.add_edge(side * side - 1 - door * side / exit_count, street, 1, capacity: 20)
+  }
+
+  network
+}
+
+fn join(edit network: Network, edit rng: random.Rng, one: Int, other: Int) {
+  transit = 1 + rng.below(5)
+  capacity = 1 + rng.below(10)
+  _ = network.add_edge(one, other, transit, capacity)
+  _ = network.add_edge(other, one, transit, capacity)
+}
+
+// Each node has a backlog, and is joined to two earlier ones. The first five are exits.
+fn tangle(size: Int, backlog: Int) -> Network {
+  var network = Network.new(), rng = random.new(2)
+  for _ in 0..5 { _ = network.add_exit() }
+  for _ in 5..size {
+    node = network.add_node(rng.below(2 * backlog))
+    for _ in 0..2 { join(edit network, edit rng, node, rng.below(node)) }
+  }
+
+  network
+}
+
+// A burst that can't wait where it starts, ahead of a line of buffers that ends in a narrow exit.
+fn pipeline(stages: Int, burst: Int) -> Network {
+  var network = Network.new(), last = network.add_node(burst, waiting_limit: 0)
+  for _ in 0..stages {
+    buffer = network.add_node(waiting_limit: burst / stages)
+    _ = network.add_edge(last, buffer, transit: 1, capacity: burst)
+    last = buffer
+  }
+
+  done = network.add_exit()
+  _ = network.add_edge(last, done, transit: 1, capacity: 10)
+  network
+}
+
+fn time(name: Str, network: Network) {
+  if Env.args() is [only] and only != name { return }
+  start = Clock.monotonic()
+  :finished(plan) = solve(network, horizon_limit: 10_000_000) else panic("it didn't finish")
+  size = "{network.nodes.size} nodes, {network.edges.size} edges, {network.total_supply} units"
+  Console.print("{name}: {size}, {plan.schedule.finish} ticks, in {Clock.monotonic() - start}")
+}
+
+fn main() {
+  time("full floor", floor(side: 30, spacing: 1, crowd: 50, exit_count: 4))
+  time("a few halls", floor(side: 30, spacing: 200, crowd: 8000, exit_count: 4))
+  time("one far hall", floor(side: 30, spacing: 900, crowd: 10_000, exit_count: 4))
+  time("district", floor(side: 100, spacing: 1, crowd: 20, exit_count: 12))
+  time("tangle", tangle(size: 2000, backlog: 100))
+  time("long queue", floor(side: 2, spacing: 4, crowd: 5_000_000, exit_count: 1))
+  time("pipeline", pipeline(stages: 10, burst: 100_000))
+}

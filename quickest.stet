@@ -7,6 +7,7 @@ pub module
 import ./core/bottleneck as bottlenecks
 import ./core/cut { Cut }
 import ./core/expansion { Expansion }
+import ./core/loops { remove_instant_loops }
 import ./core/network as networks
 import ./core/rules
 import ./core/schedule as schedules
@@ -94,7 +95,9 @@ spec fn cannot_finish_by(network: Network, last: Int) -> Bool {
 
 fn checked_plan(network: Network, take search: Expansion, horizon_limit: Int) -> Plan {
   last_cut = search.cut()
-  schedule = schedules.play(network, search.into_timetable()) else panic("the search broke a limit")
+  var timetable = search.into_timetable()
+  remove_instant_loops(network, edit timetable)
+  schedule = schedules.play(network, timetable) else panic("the search broke a limit")
   finish = schedule.finish
   if not 0 <= finish <= horizon_limit or schedule.delivered[finish] != network.total_supply {
     panic("the search didn't get everything out in time")

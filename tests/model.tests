@@ -161,3 +161,29 @@ test "with no horizon limit, a search finishes or shows that it never can" {
     }
   }
 }
+
+// Such units would seem to move, though they never wait, travel or arrive anywhere.
+test "nothing is sent round a loop that takes no time" {
+  var rng = random.new(u64(each(0..10)))
+  for _ in 0..100 {
+    var network = Network.new()
+    _ = network.add_exit()
+    for _ in 1..16 {
+      _ = network.add_node(if rng.below(4) == 0 { rng.below(60) } else { 0 })
+    }
+
+    for _ in 0..70 {
+      _ = network.add_edge(rng.below(16), rng.below(16), rng.below(5) / 4, 1 + rng.below(4))
+    }
+
+    :finished(plan) = solve(network, 200) else continue
+    for row in plan.schedule.departures {
+      var instant = List.filled(16, List<Int>())
+      for edge, link in network.edges {
+        if link.transit == 0 and row[edge] > 0 { instant[link.from].push(link.to) }
+      }
+
+      expect graph.Graph.of_lists(instant).cycles().all(cycle => cycle is none)
+    }
+  }
+}

@@ -43,6 +43,20 @@ pub fn solve(network: Network, horizon_limit: Int) -> Outcome fails InvalidInput
       and rules.finishes_by(network, plan.schedule.departures, plan.schedule.finish)
   }
 
+  // No number in a plan is negative or over its limit. This doesn't rest on the terms in
+  // rules.stet.
+  claim if succeeds and result is :finished(plan) {
+    every tick in 0..=plan.schedule.finish {
+      (every edge, link in network.edges {
+        0 <= plan.schedule.departures[tick][edge] <= link.capacity
+      })
+        and every node, place in network.nodes {
+          plan.schedule.waiting[tick][node] >= 0
+            and if place.waiting_limit is some(limit) { plan.schedule.waiting[tick][node] <= limit }
+        }
+    }
+  }
+
   // Nothing finishes sooner than a plan does, or within a limit that was reached.
   claim if succeeds {
     match result {

@@ -187,3 +187,49 @@ test "nothing is sent round a loop that takes no time" {
     }
   }
 }
+
+test "multiplying every quantity by a trillion leaves the finish as it was" {
+  factor = 1_000_000_000_000
+  var rng = random.new(u64(each(0..5)))
+  for _ in 0..200 {
+    small = random_network(edit rng)
+    var large = Network.new()
+    for node in small.nodes {
+      limit = node.waiting_limit.map(units => units * factor)
+      _ = if node.is_exit { large.add_exit() } else { large.add_node(node.supply * factor, limit) }
+    }
+
+    for edge in small.edges {
+      _ = large.add_edge(edge.from, edge.to, edge.transit, edge.capacity * factor)
+    }
+
+    match solve(small, 100) {
+      :finished(plan) => {
+        curve = plan.schedule.delivered.map(units => units * factor)
+        expect solve(large, 100) is :finished(scaled) and scaled.schedule.delivered == curve
+      }
+      :horizon_reached(found) => {
+        expect solve(large, 100) is :horizon_reached(scaled)
+          and scaled.at_most == found.at_most * factor
+      }
+    }
+  }
+}
+
+test "larger networks, over many ticks, agree with the plain version" {
+  var network = Network.new(), rng = random.new(u64(each(0..4)))
+  for _ in 0..2 { _ = network.add_exit() }
+  for _ in 2..60 {
+    supply = if rng.below(5) == 0 { rng.below(400) } else { 0 }
+    node = network.add_node(supply, waiting_limit: supply + rng.below(4))
+    for _ in 0..2 {
+      other = rng.below(node)
+      _ = network.add_edge(node, other, rng.below(6), 1 + rng.below(5))
+      _ = network.add_edge(other, node, rng.below(6), 1 + rng.below(5))
+    }
+  }
+
+  :finished(plan) = solve(network, 10_000) else panic("it didn't finish")
+  expect most_out_by(network, plan.schedule.finish) == network.total_supply
+  check_bottleneck(network, plan.bottleneck else panic("there's no bottleneck"))
+}

@@ -14,3 +14,8 @@
 
 ## Other rules
 - Where several schedules are equally quick, any may be returned, but the same network always gives the same one.
+- Parallel edges, edges from a node to itself, edges of capacity 0 and edges out of an exit are all accepted. The last two are never used.
+- A supply with no route to an exit isn't an input error. It gives the result that the horizon limit was reached.
+- Two opposite edges don't share a capacity.
+- Units that have nowhere to wait may be kept moving round a loop that takes time.
+- A bottleneck's `at_most` is the most that could get out if the units left behind took up no room.

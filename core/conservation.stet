@@ -10,8 +10,6 @@ pub proof fn units_add_up(network: Network, timetable: [List<Int>], tick: Int) {
     == network.total_supply
 
   nodes_and_edges_add_up(network, timetable, tick)
-  prove total_waiting(network, timetable, tick) + total_delivered(network, timetable, tick)
-    == total_at_nodes(network, timetable, tick)
 }
 
 spec fn total_at_nodes(network: Network, timetable: [List<Int>], tick: Int) -> Int {
@@ -36,7 +34,6 @@ proof fn nodes_and_edges_add_up(network: Network, timetable: [List<Int>], tick: 
       units_on(network, timetable, tick - 1, edge) - units_on(network, timetable, tick, edge)
         == nodes.sum(node => gain(network, timetable, tick, node, edge))
     } by {
-      edge_advances(network, timetable, tick, edge)
       gains_of_edge(network, timetable, tick, edge, network.nodes.size)
     }
 

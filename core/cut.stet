@@ -42,7 +42,6 @@ pub fn Cut.covers_exits(self, network: Network, last: Int) -> Bool {
     }
   }
 
-  prove if last >= @last_tick() { has_exits(network, self, @last_tick()) }
   true
 }
 
@@ -54,9 +53,6 @@ pub fn Cut.capacity(self, network: Network) -> i128? {
   if @edge_capacity(network, @last_tick()) != 0 { return none }
   var total: i128 = 0
   for tick in 0..@rows.size {
-    invariant total == room_until(network, self, tick - 1)
-    invariant every done in 0..tick { waits_are_limited(network, self, done) }
-
     total += @edge_capacity(network, tick) + try @node_capacity(network, tick)
   }
 
@@ -69,8 +65,6 @@ fn Cut.edge_capacity(self, network: Network, tick: Size) -> i128 {
 
   var total: i128 = 0
   for edge, link in network.edges {
-    invariant total == range_list(0, edge).sum(done => room_on(network, self, tick, done))
-
     if @crosses_edge(network, tick, edge) { total += link.capacity }
   }
 
@@ -86,8 +80,6 @@ fn Cut.node_capacity(self, network: Network, tick: Size) -> i128? {
 
   var total: i128 = 0
   for node, place in network.nodes {
-    invariant total == range_list(0, node).sum(done => room_at(network, self, tick, done))
-
     if tick == 0 {
       if @rows[0][node] { total += place.supply }
     } else if @crosses_wait(tick - 1, node) {

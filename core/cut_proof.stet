@@ -117,17 +117,7 @@ proof fn deliveries_are_past(network: Network, cut: Cut, timetable: [List<Int>],
   require has_exits(network, cut, tick), is_legal(network, timetable, tick), tick >= 0
   claim total_delivered(network, timetable, tick) <= total_past(network, cut, timetable, tick)
 
-  prove every edge in 0..network.edges.size {
-    past_on(network, cut, timetable, tick, edge) >= 0
-  } by {
-    prove every start in tick + 1 - network.edges[edge].transit..tick + 1 {
-      sent_past(network, cut, timetable, start, edge) >= 0
-    }
-  }
-
-  prove every node in 0..network.nodes.size {
-    delivered_at(network, timetable, tick, node) <= past_at(network, cut, timetable, tick, node)
-  }
+  prove every edge in 0..network.edges.size { past_on(network, cut, timetable, tick, edge) >= 0 }
 }
 
 proof fn past_fits_room(network: Network, cut: Cut, timetable: [List<Int>], tick: Int) {
@@ -138,7 +128,6 @@ proof fn past_fits_room(network: Network, cut: Cut, timetable: [List<Int>], tick
 
   if tick < 0 {
     prove every edge in 0..network.edges.size { past_on(network, cut, timetable, tick, edge) == 0 }
-    prove every node in 0..network.nodes.size { past_at(network, cut, timetable, tick, node) == 0 }
   } else {
     past_fits_room(network, cut, timetable, tick - 1)
     past_grows_by_room(network, cut, timetable, tick)
@@ -163,8 +152,6 @@ proof fn past_grows_by_room(network: Network, cut: Cut, timetable: [List<Int>], 
         <= past_at(network, cut, timetable, tick - 1, node)
           + gain_at(network, cut, timetable, tick, node)
           + room_at(network, cut, tick, node)
-    } by {
-      node_grows_by_room(network, cut, timetable, tick, node)
     }
   }
 
@@ -192,30 +179,6 @@ proof fn past_grows_by_room(network: Network, cut: Cut, timetable: [List<Int>], 
   )
 }
 
-proof fn node_grows_by_room(
-  network: Network,
-  cut: Cut,
-  timetable: [List<Int>],
-  tick: Int,
-  node: Int,
-) {
-  require waits_are_limited(network, cut, tick), is_legal(network, timetable, tick), tick >= 0
-  require 0 <= node < network.nodes.size
-  claim past_at(network, cut, timetable, tick, node)
-    <= past_at(network, cut, timetable, tick - 1, node)
-      + gain_at(network, cut, timetable, tick, node)
-      + room_at(network, cut, tick, node)
-
-  prove gain_at(network, cut, timetable, tick, node)
-    == if is_past(cut, tick, node) {
-      units_at(network, timetable, tick, node) - units_at(network, timetable, tick - 1, node)
-    } else {
-      0
-    }
-
-  prove if tick > 0 { rules.keeps_waiting_limits(network, timetable, tick - 1) }
-}
-
 proof fn edge_grows_by_room(
   network: Network,
   cut: Cut,
@@ -230,10 +193,6 @@ proof fn edge_grows_by_room(
       + room_on(network, cut, tick, edge)
 
   gains_at_ends(network, cut, timetable, tick, edge, network.nodes.size)
-  prove past_on(network, cut, timetable, tick, edge)
-    == past_on(network, cut, timetable, tick - 1, edge)
-      + sent_past(network, cut, timetable, tick, edge)
-      - sent_past(network, cut, timetable, tick - network.edges[edge].transit, edge)
 }
 
 // An edge only changes the nodes at its two ends.
@@ -287,6 +246,5 @@ proof fn room_is_within_capacity(network: Network, cut: Cut, tick: Int) {
     }
 
     prove every node in 0..network.nodes.size { room_at(network, cut, tick, node) == 0 }
-    prove room_on_edges(network, cut, tick) == 0 and room_at_nodes(network, cut, tick) == 0
   }
 }

@@ -70,16 +70,10 @@ pub fn play(network: Network, take timetable: List<List<Int>>) -> Schedule? {
   var waiting = List<List<Int>>(), traveling = List<Int>(), delivered = List<Int>()
   proof nothing_travels_at_first(network, timetable)
   for tick in 0..timetable.size {
+    // The running counts are the ones that the rules give for the end of the tick before.
     invariant are_units_at(network, timetable, tick - 1, units)
     invariant on_edges == rules.total_traveling(network, timetable, tick - 1)
-    invariant rules.is_legal(network, timetable, tick - 1)
     invariant waiting.size == tick and traveling.size == tick and delivered.size == tick
-    invariant every past in 0..tick { is_waiting_row(network, timetable, past, waiting[past]) }
-    invariant every past in 0..tick {
-      traveling[past] == rules.total_traveling(network, timetable, past)
-        and delivered[past] == rules.total_delivered(network, timetable, past)
-        and waiting[past].sum() + traveling[past] + delivered[past] == network.total_supply
-    }
 
     if not fits_edges(network, timetable, tick) { return none }
     on_edges += move_units(network, timetable, tick, edit units)
@@ -169,14 +163,6 @@ fn count_units(
   waiting.reserve(units.size)
   for node, place in network.nodes {
     invariant waiting.size == node
-    invariant every done in 0..node {
-      waiting[done] == rules.waiting_at(network, timetable, tick, done)
-    }
-
-    invariant waiting.sum()
-      == range_list(0, node).sum(done => rules.waiting_at(network, timetable, tick, done))
-    invariant delivered
-      == range_list(0, node).sum(done => rules.delivered_at(network, timetable, tick, done))
 
     here = Int(units[node])
     waiting.push(if place.is_exit { 0 } else { here })

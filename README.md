@@ -70,15 +70,15 @@ A schedule doesn't minimize the distance traveled, so a unit with time to spare 
 Where several bottlenecks are equally tight, you get the one nearest the exits, so widening it may only reveal the next.
 
 ## Speed
-The search adds a copy of the network for each tick, and stops at the finish, at the horizon limit, or once it finds that more ticks can't help. Memory grows with (nodes + edges) × ticks, so use the horizon limit to bound it. These times are from bench/main.stet.
+The search adds a copy of the network for each tick, and stops at the finish, at the horizon limit, or once it finds that more ticks can't help. Memory grows with (nodes + edges) × ticks, so use the horizon limit to bound it. These rough times are from bench/main.stet, which peaks at about 460 MB.
 
 | Network | Nodes | Edges | Ticks | Time |
 |-|-:|-:|-:|-:|
-| A full floor | 904 | 3,484 | 735 | 0.4 s |
-| A few crowded halls on that floor | 904 | 3,484 | 771 | 3 s |
-| A district | 10,012 | 39,612 | 959 | 6 s |
-| A long queue | 5 | 9 | 833,339 | 1 s |
-| A burst held in a line of buffers | 12 | 11 | 10,010 | 18 s |
+| A full floor | 904 | 3,484 | 735 | 0.2 s |
+| A few crowded halls on that floor | 904 | 3,484 | 771 | 5 s |
+| A district | 10,012 | 39,612 | 959 | 7 s |
+| A long queue | 5 | 9 | 833,339 | 0.5 s |
+| A burst held in a line of buffers | 12 | 11 | 10,010 | 19 s |
 
 The last is the slow kind: when units have to wait a long time on their way, the time grows with the square of the ticks.
 

@@ -76,6 +76,11 @@ pub fn solve(network: Network, horizon_limit: Int) -> Outcome fails InvalidInput
     }
   }
 
+  // What a bottleneck lists is in the way of every route, and adds up to its `at_most`.
+  claim if succeeds and bottleneck_of(result) is some(found) {
+    found.blocks_every_route(network) and found.adds_up(network) and found.divides_supplies(network)
+  }
+
   if horizon_limit < 0 { fail :negative_horizon_limit(horizon_limit) }
 
   var search = Expansion.new(network), next_look = 0
@@ -96,6 +101,13 @@ pub fn solve(network: Network, horizon_limit: Int) -> Outcome fails InvalidInput
     if search.horizon() == horizon_limit {
       return :horizon_reached(checked_bottleneck(network, search.cut(), horizon_limit))
     }
+  }
+}
+
+spec fn bottleneck_of(outcome: Outcome) -> Bottleneck? {
+  match outcome {
+    :finished(plan) => plan.bottleneck
+    :horizon_reached(found) => found
   }
 }
 

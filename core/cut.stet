@@ -9,6 +9,17 @@ part cut_proof
 // `rows[tick][node]` is true of a copy that's past the cut. The last row goes on forever.
 pub data Cut { rows: List<List<Bool>> } where rows.size > 0
 
+// Each row has an item for each node.
+pub spec fn Cut.fits(self, network: Network) -> Bool {
+  every row in @rows { row.size == network.nodes.size }
+}
+
+pub spec fn is_past(cut: Cut, tick: Int, node: Int) -> Bool {
+  if tick < 0 { return false }
+  row = cut.rows[min(tick, cut.rows.size - 1)]
+  0 <= node < row.size and row[node]
+}
+
 pub fn Cut.last_tick(self) -> Size { @rows.size - 1 }
 
 // Says whether a unit that sets out along this edge at this tick crosses the cut.

@@ -3,12 +3,6 @@
 
 part of cut
 
-spec fn is_past(cut: Cut, tick: Int, node: Int) -> Bool {
-  if tick < 0 { return false }
-  row = cut.rows[min(tick, cut.rows.size - 1)]
-  0 <= node < row.size and row[node]
-}
-
 pub spec fn has_exits(network: Network, cut: Cut, tick: Int) -> Bool {
   every node, place in network.nodes {
     if place.is_exit { is_past(cut, tick, node) }
@@ -21,11 +15,11 @@ pub spec fn has_capacity(network: Network, cut: Cut, most: Int) -> Bool {
     and every tick in 0..cut.rows.size { waits_are_limited(network, cut, tick) }
 }
 
-spec fn passes_at(cut: Cut, tick: Int, node: Int) -> Bool {
+pub spec fn passes_at(cut: Cut, tick: Int, node: Int) -> Bool {
   is_past(cut, tick, node) and not is_past(cut, tick - 1, node)
 }
 
-spec fn waits_are_limited(network: Network, cut: Cut, tick: Int) -> Bool {
+pub spec fn waits_are_limited(network: Network, cut: Cut, tick: Int) -> Bool {
   every node, place in network.nodes {
     if tick > 0 and passes_at(cut, tick, node) { place.waiting_limit is not none }
   }
@@ -33,7 +27,7 @@ spec fn waits_are_limited(network: Network, cut: Cut, tick: Int) -> Bool {
 
 // The room that crosses the cut.
 
-spec fn room_on(network: Network, cut: Cut, tick: Int, edge: Int) -> Int {
+pub spec fn room_on(network: Network, cut: Cut, tick: Int, edge: Int) -> Int {
   claim result >= 0
 
   link = network.edges.get(edge) else return 0
@@ -41,7 +35,7 @@ spec fn room_on(network: Network, cut: Cut, tick: Int, edge: Int) -> Int {
   if crosses and not is_exit(network, link.from) { link.capacity } else { 0 }
 }
 
-spec fn room_at(network: Network, cut: Cut, tick: Int, node: Int) -> Int {
+pub spec fn room_at(network: Network, cut: Cut, tick: Int, node: Int) -> Int {
   claim result >= 0
 
   place = network.nodes.get(node) else return 0
@@ -49,19 +43,19 @@ spec fn room_at(network: Network, cut: Cut, tick: Int, node: Int) -> Int {
   if tick == 0 { place.supply } else { place.waiting_limit else 0 }
 }
 
-spec fn room_on_edges(network: Network, cut: Cut, tick: Int) -> Int {
+pub spec fn room_on_edges(network: Network, cut: Cut, tick: Int) -> Int {
   claim result >= 0
 
   range_list(0, network.edges.size).sum(edge => room_on(network, cut, tick, edge))
 }
 
-spec fn room_at_nodes(network: Network, cut: Cut, tick: Int) -> Int {
+pub spec fn room_at_nodes(network: Network, cut: Cut, tick: Int) -> Int {
   claim result >= 0
 
   range_list(0, network.nodes.size).sum(node => room_at(network, cut, tick, node))
 }
 
-spec fn room_until(network: Network, cut: Cut, tick: Int) -> Int {
+pub spec fn room_until(network: Network, cut: Cut, tick: Int) -> Int {
   decreases tick + 1
 
   if tick < 0 { return 0 }

@@ -92,3 +92,38 @@ pub spec fn finishes_by(network: Network, timetable: [List<Int>], tick: Int) -> 
   is_legal(network, timetable, tick)
     and total_delivered(network, timetable, tick) == network.total_supply
 }
+
+// One move of a single unit, which is at `node` in `tick`. It sets out along `edge`, or if that's
+// none, it waits for the next tick.
+pub data Leg { node: Int, tick: Int, edge: Int? }
+
+pub spec fn is_possible(network: Network, leg: Leg) -> Bool {
+  if not 0 <= leg.node < network.nodes.size or is_exit(network, leg.node) { return false }
+  edge = leg.edge else return true
+  link = network.edges.get(edge) else return false
+  link.from == leg.node and link.capacity > 0
+}
+
+pub spec fn end_node(network: Network, leg: Leg) -> Int {
+  if leg.edge is some(edge) and network.edges.get(edge) is some(link) { link.to } else { leg.node }
+}
+
+pub spec fn end_tick(network: Network, leg: Leg) -> Int {
+  if leg.edge is some(edge) and network.edges.get(edge) is some(link) {
+    leg.tick + link.transit
+  } else {
+    leg.tick + 1
+  }
+}
+
+// The legs lead from tick 0 to an exit, each starting where and when the one before it ends.
+pub spec fn is_way_out(network: Network, route: [Leg]) -> Bool {
+  route.size > 0
+    and route[0].tick == 0
+    and is_exit(network, end_node(network, route[route.size - 1]))
+    and (every leg in route { leg.tick >= 0 and is_possible(network, leg) })
+    and every at in 1..route.size {
+      route[at].node == end_node(network, route[at - 1])
+        and route[at].tick == end_tick(network, route[at - 1])
+    }
+}

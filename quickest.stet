@@ -57,6 +57,11 @@ pub fn solve(network: Network, horizon_limit: Int) -> Outcome fails InvalidInput
     }
   }
 
+  // Nothing is sent round a loop that takes no time.
+  claim if succeeds and result is :finished(plan) {
+    every row in plan.schedule.departures { rules.has_no_instant_loop(network, row) }
+  }
+
   // Nothing finishes sooner than a plan does, or within a limit that was reached.
   claim if succeeds {
     match result {

@@ -127,3 +127,18 @@ pub spec fn is_way_out(network: Network, route: [Leg]) -> Bool {
         and route[at].tick == end_tick(network, route[at - 1])
     }
 }
+
+// In this row of a timetable, the edges are all in use and take no time, and each leads to another.
+pub spec fn is_instant_loop(network: Network, row: [Int], circuit: [Size]) -> Bool {
+  circuit.size > 0
+    and (every edge in circuit { edge < network.edges.size and edge < row.size })
+    and every edge in circuit {
+      network.edges[edge].transit == 0
+        and row[edge] > 0
+        and any next in circuit { network.edges[next].from == network.edges[edge].to }
+    }
+}
+
+pub spec fn has_no_instant_loop(network: Network, row: [Int]) -> Bool {
+  every circuit: List<Size> { not is_instant_loop(network, row, circuit) }
+}

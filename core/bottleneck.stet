@@ -105,6 +105,17 @@ spec fn limit_of(network: Network, node: Int) -> Int {
 // Returns none unless the cut rules out finishing by `horizon`.
 pub fn explain(network: Network, cut: Cut, horizon: Int) -> Bottleneck? {
   require cut.rows.all(row => row.size == network.nodes.size)
+  claim never panics
+  claim terminates
+  claim if result is some(found) { has_capacity(network, cut, found.at_most) }
+  claim every most: Int {
+    if has_capacity(network, cut, most)
+        and most < network.total_supply
+        and every tick in 0..=horizon { has_exits(network, cut, tick) } {
+      result is not none
+    }
+  }
+
   claim if result is some(found) { found.horizon == horizon and found.is_true_of(network) }
   claim if result is some(found) { found.blocks_every_route(network) }
   claim if result is some(found) { found.adds_up(network) }
@@ -141,7 +152,7 @@ pub fn explain(network: Network, cut: Cut, horizon: Int) -> Bottleneck? {
 
   Bottleneck {
     horizon,
-    at_most: Int(capacity),
+    at_most: capacity,
     holds_forever,
     full_edges,
     full_nodes,

@@ -12,6 +12,36 @@ pub proof fn units_add_up(network: Network, timetable: [List<Int>], tick: Int) {
   nodes_and_edges_add_up(network, timetable, tick)
 }
 
+// So in a legal timetable, no count is more than the supply.
+pub proof fn counts_are_within_supply(network: Network, timetable: [List<Int>], tick: Int) {
+  require rules.is_legal(network, timetable, tick)
+  claim every node in 0..network.nodes.size {
+    0 <= units_at(network, timetable, tick, node) <= network.total_supply
+  }
+
+  claim 0 <= total_traveling(network, timetable, tick) <= network.total_supply
+  claim total_delivered(network, timetable, tick) <= network.total_supply
+
+  nodes = range_list(0, network.nodes.size)
+  nodes_and_edges_add_up(network, timetable, tick)
+  prove every node in nodes { units_at(network, timetable, tick, node) >= 0 }
+  prove every edge in 0..network.edges.size { units_on(network, timetable, tick, edge) >= 0 }
+  prove total_delivered(network, timetable, tick) <= total_at_nodes(network, timetable, tick)
+  prove every node in nodes {
+    units_at(network, timetable, tick, node) <= total_at_nodes(network, timetable, tick)
+  } by {
+    term_is_within_sum(network.nodes.size, node, each => units_at(network, timetable, tick, each))
+  }
+}
+
+pub proof fn term_is_within_sum(count: Int, at: Int, term: fn(Int) -> Int) {
+  require 0 <= at < count, every each in 0..count { term(each) >= 0 }
+  decreases count
+  claim term(at) <= range_list(0, count).sum(each => term(each))
+
+  if at < count - 1 { term_is_within_sum(count - 1, at, term) }
+}
+
 spec fn total_at_nodes(network: Network, timetable: [List<Int>], tick: Int) -> Int {
   range_list(0, network.nodes.size).sum(node => units_at(network, timetable, tick, node))
 }

@@ -39,6 +39,9 @@ pub fn Cut.crosses_wait(self, tick: Size, node: Size) -> Bool {
 
 // Says whether every exit is past the cut at every tick from 0 to `last`.
 pub fn Cut.covers_exits(self, network: Network, last: Int) -> Bool {
+  proved require @fits(network)
+  claim never panics
+  claim if every tick in 0..=last { has_exits(network, self, tick) } { result }
   claim if result {
     every tick: Int {
       if tick >= 0 and (tick <= last or last >= @last_tick()) { has_exits(network, self, tick) }
@@ -56,26 +59,36 @@ pub fn Cut.covers_exits(self, network: Network, last: Int) -> Bool {
   true
 }
 
-// Returns the most units that can ever be past the cut, or none if nothing limits that.
-pub fn Cut.capacity(self, network: Network) -> i128? {
-  claim if result is some(most) { has_capacity(network, self, most) }
+// Returns the most units that can ever be past the cut, or none if no Int limits that.
+pub fn Cut.capacity(self, network: Network) -> Int? {
+  proved require @fits(network)
+  claim never panics
+  claim every most: Int { (result == most) == has_capacity(network, self, most) }
 
   // An edge that crosses in the last row does so in every tick after it too.
   if @edge_capacity(network, @last_tick()) != 0 { return none }
   var total: i128 = 0
   for tick in 0..@rows.size {
+    invariant total == room_until(network, self, tick - 1) and 0 <= total <= Int.max_value()
+    invariant every done in 0..tick { waits_are_limited(network, self, done) }
+
     total += @edge_capacity(network, tick) + try @node_capacity(network, tick)
+    proof room_is_within_capacity(network, self, tick)
+    if total > Int.max_value() { return none }
   }
 
-  total
+  Int(total)
 }
 
 fn Cut.edge_capacity(self, network: Network, tick: Size) -> i128 {
-  require tick < @rows.size
-  claim result == room_on_edges(network, self, tick)
+  proved require tick < @rows.size, @fits(network)
+  claim never panics
+  claim result == room_on_edges(network, self, tick) and result <= 1 << 120
 
   var total: i128 = 0
   for edge, link in network.edges {
+    invariant 0 <= total <= edge << 63
+
     if @crosses_edge(network, tick, edge) { total += link.capacity }
   }
 
@@ -84,13 +97,17 @@ fn Cut.edge_capacity(self, network: Network, tick: Size) -> i128 {
 
 // Adds up what can be at the nodes that pass the cut at this tick: a supply, or units that waited.
 fn Cut.node_capacity(self, network: Network, tick: Size) -> i128? {
-  require tick < @rows.size
+  proved require tick < @rows.size, @fits(network)
+  claim never panics
+  claim (result is not none) == waits_are_limited(network, self, tick)
   claim if result is some(total) {
-    total == room_at_nodes(network, self, tick) and waits_are_limited(network, self, tick)
+    total == room_at_nodes(network, self, tick) and total <= 1 << 120
   }
 
   var total: i128 = 0
   for node, place in network.nodes {
+    invariant 0 <= total <= node << 63
+
     if tick == 0 {
       if @rows[0][node] { total += place.supply }
     } else if @crosses_wait(tick - 1, node) {

@@ -29,3 +29,13 @@ test "a cut can only cross a wait that has a limit" {
 test "an edge that crosses forever is no limit" {
   expect Cut { rows: [[false, true]] }.capacity(room(none)) is none
 }
+
+test "a cut that lets more through than an Int holds is no limit" {
+  var network = room(none)
+  _ = network.add_edge(0, 1, transit: 1, capacity: Int.max_value() - 3)
+  expect Cut { rows: [[false, true], [false, true], [false, false]] }.capacity(network)
+    == Int.max_value()
+
+  _ = network.add_edge(0, 1, transit: 1, capacity: 1)
+  expect Cut { rows: [[false, true], [false, true], [false, false]] }.capacity(network) is none
+}

@@ -1,7 +1,7 @@
 // Plays a timetable tick by tick, to check its limits and to count where the units are. This is the
 // only way to make a Schedule, so nothing about one depends on how the timetable was found.
 
-import ./conservation { edge_advances, units_add_up }
+import ./conservation { counts_are_within_supply, edge_advances, units_add_up }
 import ./network { Network }
 import ./rules
 
@@ -57,6 +57,11 @@ spec fn are_units_at(network: Network, timetable: [List<Int>], tick: Int, units:
 
 // Returns none if the timetable breaks a limit, or a row doesn't have one number for each edge.
 pub fn play(network: Network, take timetable: List<List<Int>>) -> Schedule? {
+  claim never panics
+  claim terminates
+  claim (result is not none)
+    == ((every row in old timetable { row.size == network.edges.size })
+      and rules.is_legal(network, old timetable, old timetable.size - 1))
   claim if result is some(schedule) {
     schedule.departures == old timetable
       and schedule.is_true_of(network)
@@ -74,11 +79,14 @@ pub fn play(network: Network, take timetable: List<List<Int>>) -> Schedule? {
     invariant are_units_at(network, timetable, tick - 1, units)
     invariant on_edges == rules.total_traveling(network, timetable, tick - 1)
     invariant waiting.size == tick and traveling.size == tick and delivered.size == tick
+    invariant rules.is_legal(network, timetable, tick - 1)
 
     if not fits_edges(network, timetable, tick) { return none }
+    proof counts_are_within_supply(network, timetable, tick - 1)
     on_edges += move_units(network, timetable, tick, edit units)
+    prove fits_nodes(network, units) == rules.keeps_waiting_limits(network, timetable, tick)
     if not fits_nodes(network, units) { return none }
-    prove rules.keeps_waiting_limits(network, timetable, tick)
+    proof counts_are_within_supply(network, timetable, tick)
 
     (row, out) = count_units(network, units, proof_only(timetable), proof_only(tick))
     proof units_add_up(network, timetable, tick)
@@ -118,7 +126,11 @@ fn move_units(
   tick: Size,
   edit units: List<i128>,
 ) -> i128 {
+  proved require tick < timetable.size, every row in timetable { row.size == network.edges.size }
   proved require are_units_at(network, timetable, tick - 1, units)
+  proved require every count in units { 0 <= count <= network.total_supply }
+  claim never panics
+  claim -(1 << 120) <= result <= 1 << 120
   claim are_units_at(network, timetable, tick, units)
   claim result
     == rules.total_traveling(network, timetable, tick)
@@ -135,6 +147,10 @@ fn move_units(
     invariant change
       == range_list(0, edge).sum(done => rules.units_on(network, timetable, tick, done))
         - range_list(0, edge).sum(done => rules.units_on(network, timetable, tick - 1, done))
+
+    // No count moves far enough to overflow.
+    invariant units.size == network.nodes.size and -(edge << 64) <= change <= edge << 64
+    invariant every count in units { -((edge + 1) << 64) <= count <= (edge + 1) << 64 }
 
     leaving = i128(timetable[tick][edge])
     arriving = i128(if link.transit <= tick { timetable[tick - link.transit][edge] } else { 0 })
@@ -155,6 +171,9 @@ fn count_units(
   tick: ProofOnly<Int>,
 ) -> (List<Int>, Int) {
   proved require are_units_at(network, timetable, tick, units)
+  proved require every count in units { 0 <= count <= network.total_supply }
+  proved require rules.total_delivered(network, timetable, tick) <= network.total_supply
+  claim never panics
   claim is_waiting_row(network, timetable, tick, result.0)
   claim result.0.sum() == rules.total_waiting(network, timetable, tick)
   claim result.1 == rules.total_delivered(network, timetable, tick)
@@ -163,7 +182,12 @@ fn count_units(
   waiting.reserve(units.size)
   for node, place in network.nodes {
     invariant waiting.size == node
+    invariant delivered
+      == range_list(0, node).sum(done => rules.delivered_at(network, timetable, tick, done))
 
+    proof range_list_join(0, node + 1, units.size)
+    prove range_list(0, node + 1).sum(done => rules.delivered_at(network, timetable, tick, done))
+      <= network.total_supply
     here = Int(units[node])
     waiting.push(if place.is_exit { 0 } else { here })
     if place.is_exit { delivered += here }

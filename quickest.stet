@@ -81,6 +81,9 @@ pub fn solve(network: Network, horizon_limit: Int) -> Outcome fails InvalidInput
     }
   }
 
+  // No more than its `at_most` would get out, even if the units left behind took up no room.
+  claim if succeeds and bottleneck_of(result) is some(found) { found.limits_every_attempt(network) }
+
   // What a bottleneck lists is in the way of every route, and adds up to its `at_most`.
   claim if succeeds and bottleneck_of(result) is some(found) {
     found.blocks_every_route(network) and found.adds_up(network) and found.divides_supplies(network)

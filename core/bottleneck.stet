@@ -1,11 +1,11 @@
 // Explains why a network can't be emptied in time, as a list of the limits that are in the way.
 
 import ./cut {
-  Cut, has_capacity, has_exits, is_past, limits_deliveries, passes_at, room_at, room_at_nodes,
-  room_on, room_on_edges, room_until, waits_are_limited,
+  Cut, has_capacity, has_exits, is_past, limits_attempts, limits_deliveries, passes_at, room_at,
+  room_at_nodes, room_on, room_on_edges, room_until, waits_are_limited,
 }
 import ./network { Network }
-import ./rules { Leg }
+import ./rules { Attempt, Leg }
 
 part bottleneck_proof
 
@@ -41,6 +41,17 @@ pub spec fn Bottleneck.is_true_of(self, network: Network) -> Bool {
           and (tick <= @horizon or @holds_forever)
           and rules.is_legal(network, timetable, tick) {
         rules.total_delivered(network, timetable, tick) <= @at_most
+      }
+    }
+  }
+}
+
+// No more than `at_most` would get out in time, even if some units were left behind.
+pub spec fn Bottleneck.limits_every_attempt(self, network: Network) -> Bool {
+  every attempt: Attempt {
+    every tick: Int {
+      if tick >= 0 and (tick <= @horizon or @holds_forever) and attempt.is_legal(network, tick) {
+        attempt.delivered(network, tick) <= @at_most
       }
     }
   }
@@ -117,6 +128,7 @@ pub fn explain(network: Network, cut: Cut, horizon: Int) -> Bottleneck? {
   }
 
   claim if result is some(found) { found.horizon == horizon and found.is_true_of(network) }
+  claim if result is some(found) { found.limits_every_attempt(network) }
   claim if result is some(found) { found.blocks_every_route(network) }
   claim if result is some(found) { found.adds_up(network) }
   claim if result is some(found) { found.divides_supplies(network) }
@@ -134,6 +146,16 @@ pub fn explain(network: Network, cut: Cut, horizon: Int) -> Bottleneck? {
     }
   } by {
     limits_deliveries(network, cut, capacity, timetable, tick)
+  }
+
+  prove every attempt: Attempt {
+    every tick: Int {
+      if tick >= 0 and (tick <= horizon or holds_forever) and attempt.is_legal(network, tick) {
+        attempt.delivered(network, tick) <= capacity
+      }
+    }
+  } by {
+    limits_attempts(network, cut, capacity, attempt, tick)
   }
 
   full_edges = list_full_edges(network, cut)

@@ -2,7 +2,7 @@
 // that are past it. If the exits are past it, no timetable delivers more than can get across.
 
 import ./network { Network }
-import ./rules { sent, gain, units_at, delivered_at, total_delivered, is_exit, is_legal }
+import ./rules { Attempt, sent, gain, total_delivered, is_exit, is_legal }
 
 part cut_proof
 
@@ -130,7 +130,47 @@ pub proof fn limits_deliveries(
   require is_legal(network, timetable, tick)
   claim total_delivered(network, timetable, tick) <= most
 
-  deliveries_are_past(network, cut, timetable, tick)
-  past_fits_room(network, cut, timetable, tick)
+  limits_attempts(network, cut, most, Attempt { timetable, left_behind: [] }, tick)
+}
+
+// Leaving some units behind doesn't get any more across.
+pub proof fn limits_attempts(network: Network, cut: Cut, most: Int, attempt: Attempt, tick: Int) {
+  require has_capacity(network, cut, most), tick >= 0, has_exits(network, cut, tick)
+  require attempt.is_legal(network, tick)
+  claim attempt.delivered(network, tick) <= most
+
+  deliveries_are_past(network, cut, attempt, tick)
+  past_fits_room(network, cut, attempt, tick)
   room_is_within_capacity(network, cut, tick)
+}
+
+// In this tick, the attempt uses all the room that crosses the cut, and nothing crosses back.
+pub spec fn is_filled(network: Network, cut: Cut, attempt: Attempt, tick: Int) -> Bool {
+  (every edge in 0..network.edges.size {
+    crossing_on(network, cut, attempt.timetable, tick, edge) == room_on(network, cut, tick, edge)
+  })
+    and every node in 0..network.nodes.size {
+      crossing_at(network, cut, attempt, tick, node) == room_at(network, cut, tick, node)
+    }
+}
+
+// When this tick ends, all that's past the cut has been delivered, and the other way round.
+pub spec fn is_drained(network: Network, cut: Cut, attempt: Attempt, tick: Int) -> Bool {
+  (every edge in 0..network.edges.size {
+    past_on(network, cut, attempt.timetable, tick, edge) == 0
+  })
+    and every node in 0..network.nodes.size {
+      past_at(network, cut, attempt, tick, node)
+        == rules.delivered_at(network, attempt.timetable, tick, node)
+    }
+}
+
+// An attempt that fills a cut delivers all that there's room for.
+pub proof fn filling_delivers_room(network: Network, cut: Cut, attempt: Attempt, last: Int) {
+  require last >= 0, every tick in 0..=last { is_filled(network, cut, attempt, tick) }
+  require is_drained(network, cut, attempt, last)
+  claim attempt.delivered(network, last) == room_until(network, cut, last)
+
+  past_fills_room(network, cut, attempt, last)
+  prove total_past(network, cut, attempt, last) == attempt.delivered(network, last)
 }

@@ -71,19 +71,51 @@ spec fn sent_past(network: Network, cut: Cut, timetable: [List<Int>], tick: Int,
   if is_past(cut, tick + link.transit, link.to) { sent(timetable, tick, edge) } else { 0 }
 }
 
-spec fn past_on(network: Network, cut: Cut, timetable: [List<Int>], tick: Int, edge: Int) -> Int {
+pub spec fn past_on(
+  network: Network,
+  cut: Cut,
+  timetable: [List<Int>],
+  tick: Int,
+  edge: Int,
+) -> Int {
   link = network.edges.get(edge) else return 0
   range_list(tick + 1 - link.transit, tick + 1)
     .sum(start => sent_past(network, cut, timetable, start, edge))
 }
 
-spec fn past_at(network: Network, cut: Cut, timetable: [List<Int>], tick: Int, node: Int) -> Int {
-  if is_past(cut, tick, node) { units_at(network, timetable, tick, node) } else { 0 }
+spec fn past_at(network: Network, cut: Cut, attempt: Attempt, tick: Int, node: Int) -> Int {
+  if is_past(cut, tick, node) { attempt.units_at(network, tick, node) } else { 0 }
 }
 
-spec fn total_past(network: Network, cut: Cut, timetable: [List<Int>], tick: Int) -> Int {
-  range_list(0, network.nodes.size).sum(node => past_at(network, cut, timetable, tick, node))
-    + range_list(0, network.edges.size).sum(edge => past_on(network, cut, timetable, tick, edge))
+spec fn total_past(network: Network, cut: Cut, attempt: Attempt, tick: Int) -> Int {
+  range_list(0, network.nodes.size).sum(node => past_at(network, cut, attempt, tick, node))
+    + range_list(0, network.edges.size)
+      .sum(edge => past_on(network, cut, attempt.timetable, tick, edge))
+}
+
+// The units that cross the cut in a tick, less those that cross back.
+
+pub spec fn crossing_on(
+  network: Network,
+  cut: Cut,
+  timetable: [List<Int>],
+  tick: Int,
+  edge: Int,
+) -> Int {
+  link = network.edges.get(edge) else return 0
+  sent_past(network, cut, timetable, tick, edge)
+    - if is_past(cut, tick, link.from) { sent(timetable, tick, edge) } else { 0 }
+}
+
+pub spec fn crossing_at(network: Network, cut: Cut, attempt: Attempt, tick: Int, node: Int) -> Int {
+  (if is_past(cut, tick, node) { attempt.units_at(network, tick - 1, node) } else { 0 })
+    - past_at(network, cut, attempt, tick - 1, node)
+}
+
+spec fn total_crossing(network: Network, cut: Cut, attempt: Attempt, tick: Int) -> Int {
+  range_list(0, network.nodes.size).sum(node => crossing_at(network, cut, attempt, tick, node))
+    + range_list(0, network.edges.size)
+      .sum(edge => crossing_on(network, cut, attempt.timetable, tick, edge))
 }
 
 spec fn gain_past(
@@ -107,59 +139,106 @@ spec fn gain_from(network: Network, cut: Cut, timetable: [List<Int>], tick: Int,
     .sum(node => gain_past(network, cut, timetable, tick, node, edge))
 }
 
-proof fn deliveries_are_past(network: Network, cut: Cut, timetable: [List<Int>], tick: Int) {
-  require has_exits(network, cut, tick), is_legal(network, timetable, tick), tick >= 0
-  claim total_delivered(network, timetable, tick) <= total_past(network, cut, timetable, tick)
+proof fn deliveries_are_past(network: Network, cut: Cut, attempt: Attempt, tick: Int) {
+  require has_exits(network, cut, tick), attempt.is_legal(network, tick), tick >= 0
+  claim attempt.delivered(network, tick) <= total_past(network, cut, attempt, tick)
 
-  prove every edge in 0..network.edges.size { past_on(network, cut, timetable, tick, edge) >= 0 }
-}
+  prove every edge in 0..network.edges.size {
+    past_on(network, cut, attempt.timetable, tick, edge) >= 0
+  }
 
-proof fn past_fits_room(network: Network, cut: Cut, timetable: [List<Int>], tick: Int) {
-  require every row in 0..cut.rows.size { waits_are_limited(network, cut, row) }
-  require is_legal(network, timetable, tick)
-  decreases tick + 1
-  claim total_past(network, cut, timetable, tick) <= room_until(network, cut, tick)
-
-  if tick < 0 {
-    prove every edge in 0..network.edges.size { past_on(network, cut, timetable, tick, edge) == 0 }
-  } else {
-    past_fits_room(network, cut, timetable, tick - 1)
-    past_grows_by_room(network, cut, timetable, tick)
+  prove every node in 0..network.nodes.size {
+    rules.delivered_at(network, attempt.timetable, tick, node)
+      <= past_at(network, cut, attempt, tick, node)
   }
 }
 
-proof fn past_grows_by_room(network: Network, cut: Cut, timetable: [List<Int>], tick: Int) {
-  require waits_are_limited(network, cut, tick), is_legal(network, timetable, tick), tick >= 0
-  claim total_past(network, cut, timetable, tick)
-    <= total_past(network, cut, timetable, tick - 1)
-      + room_on_edges(network, cut, tick)
-      + room_at_nodes(network, cut, tick)
+proof fn nothing_is_past_at_first(network: Network, cut: Cut, attempt: Attempt) {
+  claim total_past(network, cut, attempt, -1) == 0
 
+  prove every edge in 0..network.edges.size {
+    past_on(network, cut, attempt.timetable, -1, edge) == 0
+  }
+}
+
+proof fn past_fits_room(network: Network, cut: Cut, attempt: Attempt, tick: Int) {
+  require every row in 0..cut.rows.size { waits_are_limited(network, cut, row) }
+  require attempt.is_legal(network, tick), tick >= -1
+  decreases tick + 1
+  claim total_past(network, cut, attempt, tick) <= room_until(network, cut, tick)
+
+  if tick < 0 {
+    nothing_is_past_at_first(network, cut, attempt)
+  } else {
+    past_fits_room(network, cut, attempt, tick - 1)
+    past_grows_by_crossing(network, cut, attempt, tick)
+    crossing_fits_room(network, cut, attempt, tick)
+  }
+}
+
+proof fn crossing_fits_room(network: Network, cut: Cut, attempt: Attempt, tick: Int) {
+  require waits_are_limited(network, cut, tick), attempt.is_legal(network, tick), tick >= 0
+  claim total_crossing(network, cut, attempt, tick)
+    <= room_on_edges(network, cut, tick) + room_at_nodes(network, cut, tick)
+
+  prove rules.keeps_capacities(network, attempt.timetable, tick)
+  prove tick == 0 or attempt.keeps_waiting_limits(network, tick - 1)
+  prove every edge in 0..network.edges.size {
+    crossing_on(network, cut, attempt.timetable, tick, edge) <= room_on(network, cut, tick, edge)
+  }
+
+  prove every node in 0..network.nodes.size {
+    crossing_at(network, cut, attempt, tick, node) <= room_at(network, cut, tick, node)
+  }
+}
+
+proof fn past_fills_room(network: Network, cut: Cut, attempt: Attempt, last: Int) {
+  require last >= -1, every tick in 0..=last { is_filled(network, cut, attempt, tick) }
+  decreases last + 1
+  claim total_past(network, cut, attempt, last) == room_until(network, cut, last)
+
+  if last < 0 {
+    nothing_is_past_at_first(network, cut, attempt)
+  } else {
+    past_fills_room(network, cut, attempt, last - 1)
+    past_grows_by_crossing(network, cut, attempt, last)
+    prove is_filled(network, cut, attempt, last)
+    prove total_crossing(network, cut, attempt, last)
+      == room_on_edges(network, cut, last) + room_at_nodes(network, cut, last)
+  }
+}
+
+proof fn past_grows_by_crossing(network: Network, cut: Cut, attempt: Attempt, tick: Int) {
+  require tick >= 0
+  claim total_past(network, cut, attempt, tick)
+    == total_past(network, cut, attempt, tick - 1) + total_crossing(network, cut, attempt, tick)
+
+  timetable = attempt.timetable
   nodes = range_list(0, network.nodes.size)
   edges = range_list(0, network.edges.size)
-  prove nodes.sum(node => past_at(network, cut, timetable, tick, node))
-      <= nodes.sum(node => past_at(network, cut, timetable, tick - 1, node))
+  prove nodes.sum(node => past_at(network, cut, attempt, tick, node))
+      == nodes.sum(node => past_at(network, cut, attempt, tick - 1, node))
         + nodes.sum(node => gain_at(network, cut, timetable, tick, node))
-        + room_at_nodes(network, cut, tick) by {
+        + nodes.sum(node => crossing_at(network, cut, attempt, tick, node)) by {
     prove every node in nodes {
-      past_at(network, cut, timetable, tick, node)
-        <= past_at(network, cut, timetable, tick - 1, node)
+      past_at(network, cut, attempt, tick, node)
+        == past_at(network, cut, attempt, tick - 1, node)
           + gain_at(network, cut, timetable, tick, node)
-          + room_at(network, cut, tick, node)
+          + crossing_at(network, cut, attempt, tick, node)
     }
   }
 
   prove edges.sum(edge => past_on(network, cut, timetable, tick, edge))
-      <= edges.sum(edge => past_on(network, cut, timetable, tick - 1, edge))
+      == edges.sum(edge => past_on(network, cut, timetable, tick - 1, edge))
         - edges.sum(edge => gain_from(network, cut, timetable, tick, edge))
-        + room_on_edges(network, cut, tick) by {
+        + edges.sum(edge => crossing_on(network, cut, timetable, tick, edge)) by {
     prove every edge in edges {
       past_on(network, cut, timetable, tick, edge)
-        <= past_on(network, cut, timetable, tick - 1, edge)
+        == past_on(network, cut, timetable, tick - 1, edge)
           - gain_from(network, cut, timetable, tick, edge)
-          + room_on(network, cut, tick, edge)
+          + crossing_on(network, cut, timetable, tick, edge)
     } by {
-      edge_grows_by_room(network, cut, timetable, tick, edge)
+      edge_grows_by_crossing(network, cut, timetable, tick, edge)
     }
   }
 
@@ -173,18 +252,18 @@ proof fn past_grows_by_room(network: Network, cut: Cut, timetable: [List<Int>], 
   )
 }
 
-proof fn edge_grows_by_room(
+proof fn edge_grows_by_crossing(
   network: Network,
   cut: Cut,
   timetable: [List<Int>],
   tick: Int,
   edge: Int,
 ) {
-  require rules.keeps_capacities(network, timetable, tick), 0 <= edge < network.edges.size
+  require 0 <= edge < network.edges.size
   claim past_on(network, cut, timetable, tick, edge)
-    <= past_on(network, cut, timetable, tick - 1, edge)
+    == past_on(network, cut, timetable, tick - 1, edge)
       - gain_from(network, cut, timetable, tick, edge)
-      + room_on(network, cut, tick, edge)
+      + crossing_on(network, cut, timetable, tick, edge)
 
   gains_at_ends(network, cut, timetable, tick, edge, network.nodes.size)
 }

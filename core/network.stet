@@ -12,7 +12,9 @@ pub type Network {
   pub readonly edges: List<Edge>,
   pub readonly total_supply: Int,
 }
-  claim every node in @nodes { node.supply >= 0 }
+  claim every node in @nodes {
+    node.supply >= 0 and if node.is_exit { node.supply == 0 }
+  }
   claim every node in @nodes {
     if node.waiting_limit is some(limit) { limit >= 0 and not node.is_exit }
   }

@@ -93,6 +93,43 @@ pub spec fn finishes_by(network: Network, timetable: [List<Int>], tick: Int) -> 
     and total_delivered(network, timetable, tick) == network.total_supply
 }
 
+// No timetable that keeps the limits has more than `most` units out by this tick.
+pub spec fn none_delivers_more(network: Network, tick: Int, most: Int) -> Bool {
+  every timetable: List<List<Int>> {
+    if is_legal(network, timetable, tick) { total_delivered(network, timetable, tick) <= most }
+  }
+}
+
+// A timetable that gives up on `left_behind[node]` units of each supply. Those never move, and
+// take up no room.
+pub spec data Attempt { timetable: List<List<Int>>, left_behind: List<Int> }
+
+pub spec fn Attempt.left_at(self, node: Int) -> Int { @left_behind.get(node) else 0 }
+
+// The units at a node when a tick ends, not counting those that are left behind.
+pub spec fn Attempt.units_at(self, network: Network, tick: Int, node: Int) -> Int {
+  units_at(network, @timetable, tick, node) - @left_at(node)
+}
+
+// The other units keep every limit from tick 0 to `last`.
+pub spec fn Attempt.is_legal(self, network: Network, last: Int) -> Bool {
+  (every node, place in network.nodes { 0 <= @left_at(node) <= place.supply })
+    and every tick in 0..=last {
+      keeps_capacities(network, @timetable, tick) and @keeps_waiting_limits(network, tick)
+    }
+}
+
+pub spec fn Attempt.keeps_waiting_limits(self, network: Network, tick: Int) -> Bool {
+  every node, place in network.nodes {
+    @units_at(network, tick, node) >= 0
+      and if place.waiting_limit is some(limit) { @units_at(network, tick, node) <= limit }
+  }
+}
+
+pub spec fn Attempt.delivered(self, network: Network, tick: Int) -> Int {
+  total_delivered(network, @timetable, tick)
+}
+
 // One move of a single unit, which is at `node` in `tick`. It sets out along `edge`, or if that's
 // none, it waits for the next tick.
 pub data Leg { node: Int, tick: Int, edge: Int? }

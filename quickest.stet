@@ -91,23 +91,23 @@ pub fn solve(network: Network, horizon_limit: Int) -> Outcome fails InvalidInput
 
   if horizon_limit < 0 { fail :negative_horizon_limit(horizon_limit) }
 
-  var search = Expansion.new(network), next_look = 0
+  var expansion = Expansion.new(network), next_look = 0
   loop {
-    search.add_tick()
-    if search.undelivered == 0 {
-      return :finished(checked_plan(network, search, horizon_limit))
+    expansion.add_tick(network)
+    if expansion.flow.undelivered == 0 {
+      return :finished(checked_plan(network, expansion, horizon_limit))
     }
 
     // Stop early if more ticks can't help. Finding out may visit every copy, so it's done rarely.
-    if search.horizon() == min(next_look, horizon_limit) {
+    if expansion.flow.horizon() == min(next_look, horizon_limit) {
       next_look = 2 * next_look + 1
-      if search.final_cut() is some(cut) {
+      if expansion.final_cut(network) is some(cut) {
         return :horizon_reached(checked_bottleneck(network, cut, horizon_limit))
       }
     }
 
-    if search.horizon() == horizon_limit {
-      return :horizon_reached(checked_bottleneck(network, search.cut(), horizon_limit))
+    if expansion.flow.horizon() == horizon_limit {
+      return :horizon_reached(checked_bottleneck(network, expansion.cut(network), horizon_limit))
     }
   }
 }
@@ -127,9 +127,9 @@ spec fn cannot_finish_by(network: Network, last: Int) -> Bool {
   }
 }
 
-fn checked_plan(network: Network, take search: Expansion, horizon_limit: Int) -> Plan {
-  last_cut = search.cut()
-  var timetable = search.into_timetable()
+fn checked_plan(network: Network, take expansion: Expansion, horizon_limit: Int) -> Plan {
+  last_cut = expansion.cut(network)
+  var timetable = expansion.into_timetable()
   remove_instant_loops(network, edit timetable)
   schedule = schedules.play(network, timetable) else panic("the search broke a limit")
   finish = schedule.finish

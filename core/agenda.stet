@@ -4,14 +4,13 @@
 // guided search puts new nodes first, and moves through time only when it has no other way to reach
 // one.
 
-import graph { Graph }
-
 // `visit` is the search's own number for it.
 type Entry { node: Size, visit: Size }
 
 pub type Agenda {
-  forward: Graph,
-  backward: Graph,
+  // The nodes that each node's edges lead to, and come from.
+  forward: List<List<Size>>,
+  backward: List<List<Size>>,
   // How many edges each node is from a node that the search is aimed at.
   hops: List<Int>,
   // The last search in which each node was seen, at any tick.
@@ -24,9 +23,9 @@ pub type Agenda {
   postponed: Deque<Size> = Deque(),
 }
 
-pub fn Agenda.new(links: Graph) -> Agenda {
-  zeros = List.filled(links.node_count, 0)
-  Agenda { forward: links, backward: links.reversed(), hops: zeros, seen_in: zeros }
+pub fn Agenda.new(take forward: List<List<Size>>, take backward: List<List<Size>>) -> Agenda {
+  zeros = List.filled(forward.size, 0)
+  Agenda { forward, backward, hops: zeros, seen_in: zeros }
 }
 
 // Aims at the nodes that have the most left. If those were put off, the ticks in which they stood
@@ -43,7 +42,7 @@ pub fn Agenda.aim(edit self, supplies: [Int]) {
   }
 
   while queue.pop_front() is some(node) {
-    for next in @forward.successors(node) {
+    for next in @forward[node] {
       if @hops[next] != unreached { continue }
       @hops[next] = @hops[node] + 1
       queue.push_back(next)
@@ -51,9 +50,9 @@ pub fn Agenda.aim(edit self, supplies: [Int]) {
   }
 }
 
-// Begins a search. One that isn't guided is breadth first.
-pub fn Agenda.restart(edit self, is_guided: Bool) {
-  @search += 1
+// Begins a search that has a new number. One that isn't guided is breadth first.
+pub fn Agenda.restart(edit self, search: Int, is_guided: Bool) {
+  @search = search
   @is_guided = is_guided
   @firsts = Heap()
   @repeats.clear()
@@ -84,6 +83,6 @@ pub fn Agenda.next(edit self) -> Size? {
 fn Agenda.has_seen(self, node: Size) -> Bool { @seen_in[node] == @search }
 
 fn Agenda.borders_unseen(self, node: Size) -> Bool {
-  @backward.successors(node).any(other => not @has_seen(other))
-    or @forward.successors(node).any(other => not @has_seen(other))
+  @backward[node].any(other => not @has_seen(other))
+    or @forward[node].any(other => not @has_seen(other))
 }

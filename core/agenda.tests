@@ -1,13 +1,13 @@
 // Visits these nodes of the line 0, 1, 2, 3, and returns the order in which the visits come back.
 fn order_of(nodes: [Size], is_guided: Bool) -> List<Size> {
-  var agenda = Agenda.new(Graph.of_lists([[1], [2], [3], []])), order = List<Size>()
+  var agenda = Agenda.new([[1], [2], [3], []], [[], [0], [1], [2]]), order = List<Size>()
   agenda.aim([9, 0, 1, 0])
 
   // An earlier search leaves nothing behind.
-  agenda.restart(true)
+  agenda.restart(1, true)
   for visit in [98, 99] { agenda.add(0, visit) }
 
-  agenda.restart(is_guided)
+  agenda.restart(2, is_guided)
   for visit, node in nodes { agenda.add(node, visit) }
   while agenda.next() is some(visit) { order.push(visit) }
   order

@@ -2,12 +2,45 @@
 // tick.
 
 import ./network { Network }
+import ./rules { is_exit, units_at }
+
+part flow_proof
 
 // A step of a path. The last two take back what the flow does so far, and so go back in time.
 pub type Step = deliver | send(Size) | wait | undo_send(Size) | undo_wait
 
 // A step from one copy of a node.
 pub data Move { tick: Size, node: Size, step: Step }
+
+// The copy that a move leads to.
+pub spec fn Move.end(self, network: Network) -> (Int, Int) {
+  match @step {
+    :send(edge) if network.edges.get(edge) is some(link) => (@tick + link.transit, link.to)
+    :undo_send(edge) if network.edges.get(edge) is some(link) => (@tick - link.transit, link.from)
+    :wait => (@tick + 1, @node)
+    :undo_wait => (@tick - 1, @node)
+    else => (@tick, @node)
+  }
+}
+
+pub spec fn Move.start(self) -> (Int, Int) { (@tick, @node) }
+
+// The move starts by the horizon, and the network has its step. An exit only delivers.
+pub spec fn Move.is_possible(self, network: Network, horizon: Int) -> Bool {
+  @tick <= horizon
+    and @node < network.nodes.size
+    and (@step is :deliver) == is_exit(network, @node)
+    and match @step {
+      :deliver => @tick == horizon
+      :send(edge) => network.edges.get(edge) is some(link) and link.from == @node
+      :wait => true
+      :undo_send(edge) => network.edges.get(edge) is some(link)
+        and link.to == @node
+        and link.transit <= @tick
+        and not is_exit(network, link.from)
+      :undo_wait => @tick > 0
+    }
+}
 
 pub type Flow {
   // `sent[tick][edge]` units set out, and `waiting[tick][node]` stay until the next tick.
@@ -20,9 +53,59 @@ pub type Flow {
   pub readonly undelivered: Int,
 }
 
+// The flow keeps every limit, and accounts for every unit.
+pub spec fn Flow.is_valid(self, network: Network) -> Bool {
+  @has_shape(network) and @keeps_limits(network) and @is_balanced(network, (0, 0), 0)
+}
+
+pub spec fn Flow.has_shape(self, network: Network) -> Bool {
+  @waiting.size == @sent.size
+    and @reserve.size == network.nodes.size
+    and @overflow.size == network.nodes.size
+    and (every row in @sent { row.size == network.edges.size })
+    and every row in @waiting { row.size == network.nodes.size }
+}
+
+// The moves lead to an exit. They visit no copy twice, and pass no node that has a reserve.
+pub spec fn Flow.is_path(self, network: Network, horizon: Int, path: [Move]) -> Bool {
+  path.size > 0
+    and @reserve.size == network.nodes.size
+    and (every move in path { move.is_possible(network, horizon) })
+    and (every at, move in path { (move.step is :deliver) == (at == path.size - 1) })
+    and (every at in 1..path.size {
+      path[at].start() == path[at - 1].end(network) and @reserve[path[at].node] == 0
+    })
+    and every at in 0..path.size {
+      every earlier in 0..at { path[earlier].start() != path[at].start() }
+    }
+}
+
+// The same units have reached each exit by each tick up to `last`.
+pub spec fn Flow.delivers_as(self, network: Network, other: Flow, last: Int) -> Bool {
+  every tick in 0..=last {
+    every node, place in network.nodes {
+      if place.is_exit {
+        units_at(network, @sent, tick, node) == units_at(network, other.sent, tick, node)
+      }
+    }
+  }
+}
+
 pub fn Flow.new(network: Network) -> Flow {
+  claim never panics
+  claim result.is_valid(network) and result.sent.is_empty()
+
   var reserve = List<Int>(), overflow = List<Int>()
-  for place in network.nodes {
+  for node, place in network.nodes {
+    invariant reserve.size == node and overflow.size == node
+    invariant reserve.sum() + overflow.sum() == network.nodes[..node].sum(done => done.supply)
+    invariant every done in 0..node {
+      0 <= reserve[done] <= most_waiting(network, done)
+        and overflow[done] >= 0
+        and reserve[done] + overflow[done] == network.nodes[done].supply
+    }
+
+    proof sum_without(network.nodes, node, each => each.supply)
     staying = min(place.supply, place.waiting_limit else place.supply)
     reserve.push(staying)
     overflow.push(place.supply - staying)
@@ -35,14 +118,26 @@ pub fn Flow.new(network: Network) -> Flow {
 pub fn Flow.horizon(self) -> Int { @sent.size - 1 }
 
 pub fn Flow.add_tick(edit self, network: Network) {
+  proved require @is_valid(network)
+  claim never panics
+  claim @is_valid(network) and @delivers_as(network, old self, old @horizon())
+  claim @sent.size == old @sent.size + 1
+    and @reserve == old @reserve
+    and @undelivered == old @undelivered
+
   @sent.push(List.filled(network.edges.size, 0))
   @waiting.push(@reserve)
+  proof idle_tick_is_valid(network, old self, self)
 }
 
 pub fn Flow.into_timetable(take self) -> List<List<Int>> { take @sent }
 
 // How many more units can make this move.
 pub inline fn Flow.room_for(self, network: Network, move: Move) -> Int {
+  proved require @has_shape(network), @keeps_limits(network), move.is_possible(network, @horizon())
+  claim never panics
+  claim result == @room(network, move) and result >= 0
+
   Move { tick, node, .. } = move
   match move.step {
     :deliver => @undelivered
@@ -62,31 +157,136 @@ pub fn Flow.supply_at(self, move: Move) -> Int {
 
 // Sends as many units as fit along a path, and returns false if none do.
 pub fn Flow.send_along(edit self, network: Network, path: [Move]) -> Bool {
+  proved require @is_valid(network), @is_path(network, @horizon(), path)
+  claim never panics
+  claim terminates
+  claim @is_valid(network) and @sent.size == old @sent.size
+  claim if result { @undelivered < old @undelivered } else { identical(self, old self) }
+  claim result
+    == ((old self).supply_at(path[0]) > 0
+      and every move in path { (old self).room(network, move) > 0 })
+
+  // No earlier delivery is disturbed, and no reserve grows.
+  claim @delivers_as(network, old self, @horizon() - 1)
+  claim every node, units in @reserve { 0 <= units <= (old @reserve)[node] }
+
   var amount = @supply_at(path[0])
-  for move in path { amount = min(amount, @room_for(network, move)) }
+  for at, move in path {
+    invariant 0 <= amount <= @supply_at(path[0])
+    invariant every done in 0..at { amount <= @room(network, path[done]) }
+    invariant if amount == 0 {
+      @supply_at(path[0]) == 0 or any done in path { @room(network, done) == 0 }
+    }
+
+    amount = min(amount, @room_for(network, move))
+  }
+
   if amount == 0 { return false }
 
-  @pick_up(path[0], amount)
-  for move in path { @make_move(network, move, amount) }
+  @pick_up(proof_only(network), path[0], amount)
+  prove every move in path { amount <= @room(network, move) }
+  spec picked_up = self
+  for at, move in path {
+    invariant @has_shape(network) and @sent.size == old @sent.size and @keeps_limits(network)
+    invariant @reserve == picked_up.reserve and @delivers_as(network, old self, @horizon() - 1)
+    invariant if at < path.size {
+      @is_balanced(network, path[at].start(), amount)
+    } else {
+      @is_balanced(network, (0, 0), 0)
+    }
+
+    invariant @undelivered == old @undelivered - if at < path.size { 0 } else { amount }
+    invariant every later in at..path.size { amount <= @room(network, path[later]) }
+
+    @make_move(network, move, amount)
+  }
+
   true
 }
 
-fn Flow.pick_up(edit self, start: Move, amount: Int) {
+// Takes units from a supply. They're in hand at the start of a path, and not yet delivered.
+fn Flow.pick_up(edit self, network: ProofOnly<Network>, start: Move, amount: Int) {
+  proved require @is_valid(network),
+    start.is_possible(network, @horizon()),
+    0 < amount <= @supply_at(start)
+  claim never panics
+  claim @has_shape(network)
+    and @keeps_limits(network)
+    and @is_balanced(network, start.start(), amount)
+  claim @sent == old @sent and @undelivered == old @undelivered
+  claim every node, units in @reserve { units <= (old @reserve)[node] }
+
+  // Only a node that had a reserve has fewer units waiting.
+  claim every tick, row in @waiting {
+    every node, units in row {
+      units == (old @waiting)[tick][node]
+        or (node == start.node and (old @reserve)[node] > 0 and units < (old @waiting)[tick][node])
+    }
+  }
+
   if @has_overflow(start) {
     @overflow[start.node] -= amount
   } else {
     @reserve[start.node] -= amount
-    for tick in start.tick..@waiting.size { @waiting[tick][start.node] -= amount }
+    for tick in start.tick..@waiting.size {
+      invariant @waiting.size == old @waiting.size
+        and every row in @waiting { row.size == network.nodes.size }
+      invariant every at, row in @waiting {
+        every node, units in row {
+          units
+            == (old @waiting)[at][node]
+              - if node == start.node and start.tick <= at < tick { amount } else { 0 }
+        }
+      }
+
+      @waiting[tick][start.node] -= amount
+    }
   }
 }
 
+// Carries the units in hand from the start of a move to its end.
 fn Flow.make_move(edit self, network: Network, move: Move, amount: Int) {
+  spec end = move.end(network)
+
+  proved require @has_shape(network),
+    @keeps_limits(network),
+    @is_balanced(network, move.start(), amount)
+  proved require move.is_possible(network, @horizon()), 0 < amount <= @room(network, move)
+  proved require end.0 <= @horizon(), if is_exit(network, end.1) { end.0 == @horizon() }
+  proved require if move.step is :undo_wait { @reserve[move.node] == 0 }
+  claim never panics
+  claim @has_shape(network) and @sent.size == old @sent.size and @keeps_limits(network)
+  claim if move.step is :deliver {
+    @is_balanced(network, (0, 0), 0)
+  } else {
+    @is_balanced(network, move.end(network), amount)
+  }
+
+  claim @reserve == old @reserve and @delivers_as(network, old self, @horizon() - 1)
+  claim @undelivered == old @undelivered - if move.step is :deliver { amount } else { 0 }
+
+  // It takes no room from a move that starts elsewhere.
+  claim every other: Move {
+    if other.is_possible(network, @horizon())
+        and other.start() != move.start()
+        and move.step is not :deliver {
+      @room(network, other) >= (old self).room(network, other)
+    }
+  }
+
   Move { tick, node, .. } = move
   match move.step {
     :deliver => @undelivered -= amount
-    :send(edge) => @sent[tick][edge] += amount
+    :send(edge) => {
+      @sent[tick][edge] += amount
+      proof sending_moves_units(network, old @sent, @sent, tick, edge, amount)
+    }
     :wait => @waiting[tick][node] += amount
-    :undo_send(edge) => @sent[tick - network.edges[edge].transit][edge] -= amount
+    :undo_send(edge) => {
+      departure = tick - network.edges[edge].transit
+      @sent[departure][edge] -= amount
+      proof sending_moves_units(network, old @sent, @sent, departure, edge, -amount)
+    }
     :undo_wait => @waiting[tick - 1][node] -= amount
   }
 }

@@ -66,7 +66,13 @@ pub spec fn room_until(network: Network, cut: Cut, tick: Int) -> Int {
 
 // The units that are past the cut. One that's traveling counts as being where it will arrive.
 
-spec fn sent_past(network: Network, cut: Cut, timetable: [List<Int>], tick: Int, edge: Int) -> Int {
+pub spec fn sent_past(
+  network: Network,
+  cut: Cut,
+  timetable: [List<Int>],
+  tick: Int,
+  edge: Int,
+) -> Int {
   link = network.edges.get(edge) else return 0
   if is_past(cut, tick + link.transit, link.to) { sent(timetable, tick, edge) } else { 0 }
 }
@@ -83,7 +89,7 @@ pub spec fn past_on(
     .sum(start => sent_past(network, cut, timetable, start, edge))
 }
 
-spec fn past_at(network: Network, cut: Cut, attempt: Attempt, tick: Int, node: Int) -> Int {
+pub spec fn past_at(network: Network, cut: Cut, attempt: Attempt, tick: Int, node: Int) -> Int {
   if is_past(cut, tick, node) { attempt.units_at(network, tick, node) } else { 0 }
 }
 

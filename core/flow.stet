@@ -1,10 +1,15 @@
 // The units that have been given a way out so far, as a flow in a copy of the network for each
 // tick.
 
+import ./conservation { term_is_within_sum, units_add_up }
+import ./cut {
+  Cut, crossing_at, crossing_on, filling_delivers_room, has_capacity, is_drained, is_filled,
+  is_past, passes_at, past_at, past_on, sent_past, room_at, room_on, room_on_edges, room_until,
+}
 import ./network { Network }
-import ./rules { is_exit, units_at }
+import ./rules { Attempt, is_exit, total_delivered, units_at }
 
-part flow_proof
+part flow_proof, maximum_proof
 
 // A step of a path. The last two take back what the flow does so far, and so go back in time.
 pub type Step = deliver | send(Size) | wait | undo_send(Size) | undo_wait
@@ -124,6 +129,11 @@ pub fn Flow.add_tick(edit self, network: Network) {
   claim @sent.size == old @sent.size + 1
     and @reserve == old @reserve
     and @undelivered == old @undelivered
+  claim every region: Region {
+    if (old self).fills(network, region) and region.ends_by(old @horizon()) {
+      @fills(network, region)
+    }
+  }
 
   @sent.push(List.filled(network.edges.size, 0))
   @waiting.push(@reserve)
@@ -170,6 +180,11 @@ pub fn Flow.send_along(edit self, network: Network, path: [Move]) -> Bool {
   claim @delivers_as(network, old self, @horizon() - 1)
   claim every node, units in @reserve { 0 <= units <= (old @reserve)[node] }
 
+  // No path gets into a region that's full.
+  claim every region: Region {
+    if (old self).fills(network, region) { @fills(network, region) }
+  }
+
   var amount = @supply_at(path[0])
   for at, move in path {
     invariant 0 <= amount <= @supply_at(path[0])
@@ -197,6 +212,11 @@ pub fn Flow.send_along(edit self, network: Network, path: [Move]) -> Bool {
 
     invariant @undelivered == old @undelivered - if at < path.size { 0 } else { amount }
     invariant every later in at..path.size { amount <= @room(network, path[later]) }
+    invariant every region: Region {
+      if (old self).fills(network, region) {
+        @fills(network, region) and (at == path.size or not region.has(path[at].start()))
+      }
+    }
 
     @make_move(network, move, amount)
   }
@@ -215,6 +235,12 @@ fn Flow.pick_up(edit self, network: ProofOnly<Network>, start: Move, amount: Int
     and @is_balanced(network, start.start(), amount)
   claim @sent == old @sent and @undelivered == old @undelivered
   claim every node, units in @reserve { units <= (old @reserve)[node] }
+
+  claim every region: Region {
+    if (old self).fills(network, region) {
+      @fills(network, region) and not region.has(start.start())
+    }
+  }
 
   // Only a node that had a reserve has fewer units waiting.
   claim every tick, row in @waiting {
@@ -264,6 +290,12 @@ fn Flow.make_move(edit self, network: Network, move: Move, amount: Int) {
 
   claim @reserve == old @reserve and @delivers_as(network, old self, @horizon() - 1)
   claim @undelivered == old @undelivered - if move.step is :deliver { amount } else { 0 }
+
+  claim every region: Region {
+    if (old self).fills(network, region) and not region.has(move.start()) {
+      @fills(network, region) and not region.has(end)
+    }
+  }
 
   // It takes no room from a move that starts elsewhere.
   claim every other: Move {

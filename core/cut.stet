@@ -14,6 +14,13 @@ pub spec fn Cut.fits(self, network: Network) -> Bool {
   every row in @rows { row.size == network.nodes.size }
 }
 
+// The cut has the exits past it up to `horizon`, and room for just `most` units to cross.
+pub spec fn Cut.allows(self, network: Network, horizon: Int, most: Int) -> Bool {
+  @fits(network)
+    and has_capacity(network, self, most)
+    and every tick in 0..=horizon { has_exits(network, self, tick) }
+}
+
 pub spec fn is_past(cut: Cut, tick: Int, node: Int) -> Bool {
   if tick < 0 { return false }
   row = cut.rows[min(tick, cut.rows.size - 1)]

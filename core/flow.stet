@@ -3,8 +3,8 @@
 
 import ./conservation { term_is_within_sum, units_add_up }
 import ./cut {
-  Cut, crossing_at, crossing_on, filling_delivers_room, has_capacity, is_drained, is_filled,
-  is_past, passes_at, past_at, past_on, sent_past, room_at, room_on, room_on_edges, room_until,
+  Cut, crossing_at, crossing_on, filling_delivers_room, is_drained, is_filled, is_past, passes_at,
+  past_at, past_on, sent_past, room_at, room_on, room_on_edges, room_until,
 }
 import ./network { Network }
 import ./rules { Attempt, is_exit, total_delivered, units_at }
@@ -71,18 +71,30 @@ pub spec fn Flow.has_shape(self, network: Network) -> Bool {
     and every row in @waiting { row.size == network.nodes.size }
 }
 
-// The moves lead to an exit. They visit no copy twice, and pass no node that has a reserve.
-pub spec fn Flow.is_path(self, network: Network, horizon: Int, path: [Move]) -> Bool {
-  path.size > 0
-    and @reserve.size == network.nodes.size
-    and (every move in path { move.is_possible(network, horizon) })
-    and (every at, move in path { (move.step is :deliver) == (at == path.size - 1) })
-    and (every at in 1..path.size {
-      path[at].start() == path[at - 1].end(network) and @reserve[path[at].node] == 0
+// Each move starts where the last one ends, at a node with no reserve, and no copy comes twice.
+pub spec fn Flow.is_chain(self, network: Network, horizon: Int, moves: [Move]) -> Bool {
+  @reserve.size == network.nodes.size
+    and (every move in moves { move.is_possible(network, horizon) })
+    and (every at in 1..moves.size {
+      moves[at - 1].step is not :deliver
+        and moves[at].start() == moves[at - 1].end(network)
+        and @reserve[moves[at].node] == 0
     })
-    and every at in 0..path.size {
-      every earlier in 0..at { path[earlier].start() != path[at].start() }
+    and every at in 0..moves.size {
+      every earlier in 0..at { moves[earlier].start() != moves[at].start() }
     }
+}
+
+pub spec fn Flow.is_path(self, network: Network, horizon: Int, path: [Move]) -> Bool {
+  @is_chain(network, horizon, path) and path.size > 0 and path[path.size - 1].step is :deliver
+}
+
+// There's a unit at the start of the path, and room for it all the way.
+pub spec fn Flow.can_send_along(self, network: Network, path: [Move]) -> Bool {
+  path.first() is some(start)
+    and ((@reserve.get(start.node) else 0) > 0
+      or (start.tick == 0 and (@overflow.get(start.node) else 0) > 0))
+    and every move in path { @room(network, move) > 0 }
 }
 
 // The same units have reached each exit by each tick up to `last`.
@@ -172,9 +184,7 @@ pub fn Flow.send_along(edit self, network: Network, path: [Move]) -> Bool {
   claim terminates
   claim @is_valid(network) and @sent.size == old @sent.size
   claim if result { @undelivered < old @undelivered } else { identical(self, old self) }
-  claim result
-    == ((old self).supply_at(path[0]) > 0
-      and every move in path { (old self).room(network, move) > 0 })
+  claim result == (old self).can_send_along(network, path)
 
   // No earlier delivery is disturbed, and no reserve grows.
   claim @delivers_as(network, old self, @horizon() - 1)

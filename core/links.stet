@@ -1,6 +1,6 @@
 // The edges that units can use, listed by the nodes at their ends.
 
-import ./network { Network }
+import ./network { Edge, Network }
 import ./rules { is_exit }
 
 pub type Links {
@@ -64,6 +64,10 @@ spec fn has_every_route(network: Network, has_route: [Bool]) -> Bool {
     }
 }
 
+pub fn can_be_used(network: Network, link: Edge) -> Bool {
+  link.capacity > 0 and not network.nodes[link.from].is_exit
+}
+
 pub fn Links.new(network: Network) -> Links {
   claim never panics
   claim terminates
@@ -74,7 +78,7 @@ pub fn Links.new(network: Network) -> Links {
   for edge, link in network.edges {
     invariant are_incoming(network, incoming, edge) and are_outgoing(network, outgoing, edge)
 
-    if link.capacity == 0 or network.nodes[link.from].is_exit { continue }
+    if not can_be_used(network, link) { continue }
     incoming[link.to].push(edge)
     outgoing[link.from].push(edge)
   }

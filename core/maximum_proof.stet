@@ -177,7 +177,15 @@ pub spec fn Flow.is_stopped_by(self, network: Network, region: Region, last: Int
 
 pub proof fn Flow.meets_capacity(self, network: Network, region: Region, cut: Cut, last: Int) {
   require @is_valid(network), @is_stopped_by(network, region, last), region.is_past_of(network, cut)
-  claim has_capacity(network, cut, total_delivered(network, @sent, last))
+  claim cut.allows(network, last, total_delivered(network, @sent, last))
+
+  prove every tick in 0..=last {
+    every node, place in network.nodes {
+      if place.is_exit { is_past(cut, tick, node) }
+    }
+  } by {
+    past_is_region(network, region, cut, tick, node)
+  }
 
   prove every tick in 0..=last { is_filled(network, cut, @attempt(), tick) } by {
     @fills_tick(network, region, cut, last, tick)

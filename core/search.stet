@@ -3,11 +3,14 @@
 // Paths are found backward from the exits. If a search reaches no supply, none will ever reach the
 // copies that it visited. Later searches skip those, and they're the far side of a minimum cut.
 
-import ./agenda { Agenda }
+import ./agenda { Agenda, are_nodes }
 import ./cut { Cut }
-import ./flow { Flow, Move }
-import ./links { Links }
+import ./flow { Flow, Move, Region }
+import ./links { Links, can_be_used, is_usable }
 import ./network { Network }
+import ./rules { is_exit, sent, total_delivered }
+
+part search_proof
 
 // The mark of a copy that no supply can reach any more.
 const cut_off = Int.max_value()
@@ -24,123 +27,307 @@ pub type Search {
   agenda: Agenda,
 }
 
-pub fn Search.new(network: Network) -> Search {
-  links = Links.new(network)
-  agenda = Agenda.new(
-    links.outgoing.map(edges => edges.map(edge => network.edges[edge].to)),
-    links.incoming.map(edges => edges.map(edge => network.edges[edge].from)),
-  )
+// The copies that no supply can reach any more.
+pub spec fn Search.cut_off_region(self) -> Region {
+  Region { marks: @marks, least: cut_off, beyond: [] }
+}
 
-  Search { links, agenda }
+// The flow fills the copies that are cut off. Those have the exits up to `last`, and none is later.
+pub spec fn Search.is_settled(self, network: Network, flow: Flow, last: Int) -> Bool {
+  @fits(network)
+    and flow.fills(network, @cut_off_region())
+    and @cut_off_region().has_exits_until(network, last)
+    and @cut_off_region().ends_by(last)
+}
+
+pub spec fn Search.tick_count(self) -> Int { @marks.size }
+
+pub fn Search.new(network: Network) -> Search {
+  claim never panics
+  claim terminates
+  claim result.fits(network) and result.tick_count() == 0
+
+  var forward = List.filled(network.nodes.size, List<Size>())
+  var backward = List.filled(network.nodes.size, List<Size>())
+  for link in network.edges {
+    invariant forward.size == network.nodes.size and backward.size == network.nodes.size
+    invariant are_nodes(forward) and are_nodes(backward)
+
+    if not can_be_used(network, link) { continue }
+    forward[link.from].push(link.to)
+    backward[link.to].push(link.from)
+  }
+
+  Search { links: Links.new(network), agenda: Agenda.new(forward, backward) }
 }
 
 // Catches up with a flow that has a new tick.
 pub fn Search.add_tick(edit self, network: Network, flow: Flow) {
+  proved require flow.is_valid(network),
+    @is_settled(network, flow, flow.horizon() - 1),
+    @tick_count() == flow.horizon()
+  claim never panics
+  claim terminates
+  claim @is_settled(network, flow, flow.horizon() - 1) and @tick_count() == flow.sent.size
+
   @marks.push(List.filled(network.nodes.size, 0))
   @agenda.aim(List.filled_by(network.nodes.size, node => flow.reserve[node] + flow.overflow[node]))
+  proof fills_same_region(network, flow, (old self).cut_off_region(), @cut_off_region())
 }
 
 // Returns a path from a supply to an exit, or else cuts off every copy that could reach an exit.
 pub fn Search.find_path(edit self, network: Network, flow: Flow, is_guided: Bool) -> List<Move>? {
-  @restart(is_guided)
+  proved require flow.is_valid(network), flow.undelivered > 0, @tick_count() == flow.sent.size > 0
+  proved require @is_settled(network, flow, flow.horizon() - 1)
+  claim never panics except [out_of_search_numbers]
+  claim terminates
+  claim @tick_count() == flow.sent.size
+  claim @is_settled(network, flow, if result is none { flow.horizon() } else { flow.horizon() - 1 })
+  claim if result is some(path) {
+    flow.is_path(network, flow.horizon(), path) and flow.can_send_along(network, path)
+  }
+
+  proof flow.room_to_wait(network)
+  @restart(proof_only(network), proof_only(flow), is_guided)
   @start_at_exits(network, flow)
-  if @find_supply(network, flow) is some(source) { return @path_from(source) }
-  @cut_off_visits()
+  source = @find_supply(network, flow)
+  proof @stays_settled(network, flow, old self, flow.horizon() - 1)
+  if source is some(at) { return @path_from(proof_only(network), proof_only(flow), at) }
+
+  proof @fills_visited(network, flow)
+  spec visited = @visited()
+  @cut_off_visits(proof_only(network), proof_only(flow))
+  proof fills_same_region(network, flow, visited, @cut_off_region())
   none
 }
 
 // A minimum cut for the last tick that left some supply undelivered.
 pub fn Search.cut(self, network: Network) -> Cut {
+  proved require @fits(network)
+  claim never panics
+  claim @cut_off_region().is_past_of(network, result)
+
   @marked_from(cut_off, List.filled(network.nodes.size, false))
 }
 
 // Returns a cut that holds for every horizon, if no more ticks could deliver any more. That's so
 // when no supply can get beyond the horizon at a node that has a route to an exit.
 pub fn Search.final_cut(edit self, network: Network, flow: Flow) -> Cut? {
-  @restart(is_guided: false)
-  for node in 0..network.nodes.size {
-    if not @links.has_route[node] { continue }
-    if flow.reserve[node] > 0 { return none }
-    @start_beyond_horizon(network, flow, node)
+  proved require flow.is_valid(network), flow.undelivered > 0, @tick_count() == flow.sent.size > 0
+  proved require @is_settled(network, flow, flow.horizon())
+  claim never panics except [out_of_search_numbers]
+  claim terminates
+  claim @tick_count() == flow.sent.size and @is_settled(network, flow, flow.horizon())
+  claim if result is some(cut) {
+    cut.allows(network, Int.max_value(), total_delivered(network, flow.sent, flow.horizon()))
   }
 
-  if @find_supply(network, flow) is not none { return none }
-  @marked_from(@number, @links.has_route)
+  proof flow.room_to_wait(network)
+  for node, has_route in @links.has_route {
+    invariant every done in 0..node {
+      if @links.has_route[done] { flow.reserve[done] == 0 }
+    }
+
+    if has_route and flow.reserve[node] > 0 { return none }
+  }
+
+  @restart(proof_only(network), proof_only(flow), is_guided: false)
+  spec restarted = self
+  for node in 0..network.nodes.size {
+    invariant @is_running(network, flow) and @has_grown_from(restarted)
+    invariant every done in 0..node {
+      if @links.has_route[done] { @has_ways_beyond(network, flow, done) }
+    }
+
+    if @links.has_route[node] { @start_beyond_horizon(network, flow, node) }
+  }
+
+  source = @find_supply(network, flow)
+  proof @stays_settled(network, flow, old self, flow.horizon())
+  if source is not none { return none }
+
+  cut = @marked_from(@number, @links.has_route)
+  proof @fills_visited(network, flow)
+  proof @holds_forever(network, flow, cut)
+  cut
 }
 
 fn Search.marked_from(self, least: Int, take last_row: List<Bool>) -> Cut {
+  claim never panics
+  claim result.rows.size == @marks.size + 1 and result.rows[@marks.size] == old last_row
+  claim every tick, row in @marks {
+    result.rows[tick].size == row.size
+      and every node, mark in row { result.rows[tick][node] == (mark >= least) }
+  }
+
   var rows = @marks.map(row => row.map(mark => mark >= least))
   rows.push(last_row)
   Cut { rows }
 }
 
-fn Search.restart(edit self, is_guided: Bool) {
+fn Search.restart(edit self, network: ProofOnly<Network>, flow: ProofOnly<Flow>, is_guided: Bool) {
+  proved require @fits(network), @tick_count() == flow.sent.size > 0, flow.is_valid(network)
+  proved require flow.undelivered > 0, flow.has_room_to_wait(network)
+  claim never panics except [out_of_search_numbers]
+  claim @is_running(network, flow)
+    and @visits.is_empty()
+    and @marks == old @marks
+    and identical(@links, old @links)
+
+  if @number == cut_off - 1 { out_of_search_numbers() }
   @number += 1
   @visits.clear()
   @agenda.restart(@number, is_guided)
 }
 
+// At a billion searches a second, this would take 292 years.
+pub fn out_of_search_numbers() -> never { panic("there have been too many searches to number") }
+
 fn Search.start_at_exits(edit self, network: Network, flow: Flow) {
+  proved require @is_running(network, flow), @visits.is_empty()
+  claim never panics
+  claim @is_running(network, flow) and @has_grown_from(old self) and @stays_inside(network)
+  claim every node, place in network.nodes {
+    if place.is_exit { @visited().has((flow.horizon(), node)) }
+  }
+
   for at in 0..@links.exits.size {
+    invariant @is_running(network, flow) and @has_grown_from(old self) and @stays_inside(network)
+    invariant every done in 0..at { @visited().has((flow.horizon(), @links.exits[done])) }
+
     @reach(network, flow, Move { tick: flow.horizon(), node: @links.exits[at], step: :deliver }, 0)
   }
 }
 
 // Reaches each copy from which a unit could get to this node after the horizon, in one step.
 fn Search.start_beyond_horizon(edit self, network: Network, flow: Flow, node: Size) {
+  proved require @is_running(network, flow), @has_exits(network), node < network.nodes.size
+  claim never panics
+  claim @is_running(network, flow)
+    and @has_grown_from(old self)
+    and @has_ways_beyond(network, flow, node)
+
   horizon = flow.horizon()
   @reach(network, flow, Move { tick: horizon, node, step: :wait }, 0)
+  spec waited = self
   for position in 0..@links.incoming[node].size {
-    edge = @links.incoming[node][position]
-    link = network.edges[edge]
-    for tick in max(horizon + 1 - link.transit, 0)..horizon + 1 {
-      @reach(network, flow, Move { tick, node: link.from, step: :send(edge) }, 0)
+    invariant @is_running(network, flow) and @has_grown_from(waited)
+    invariant every done in 0..position {
+      @has_last_departures(network, @links.incoming[node][done])
     }
+
+    @start_on_edge(network, flow, @links.incoming[node][position])
+  }
+}
+
+// Reaches each copy from which a unit on this edge would arrive after the horizon.
+fn Search.start_on_edge(edit self, network: Network, flow: Flow, edge: Size) {
+  proved require @is_running(network, flow), is_usable(network, edge)
+  claim never panics
+  claim @is_running(network, flow)
+    and @has_grown_from(old self)
+    and @has_last_departures(network, edge)
+
+  link = network.edges[edge]
+  first = max(flow.sent.size - link.transit, 0)
+  for tick in first..flow.sent.size {
+    invariant @is_running(network, flow) and @has_grown_from(old self)
+    invariant every done in first..tick { @visited().has((done, link.from)) }
+
+    @reach(network, flow, Move { tick, node: link.from, step: :send(edge) }, 0)
   }
 }
 
 // Runs the search, and returns the position of a visit at which there are units to send.
 // It never searches past such a visit, so no path disturbs the waiting of a node with a reserve.
 fn Search.find_supply(edit self, network: Network, flow: Flow) -> Size? {
-  while @agenda.next() is some(at) {
-    if flow.supply_at(@visits[at].move) > 0 { return at }
-    @reach_neighbors(network, flow, at)
+  proved require @is_running(network, flow), @has_exits(network)
+  proved require every at in 0..@visits.size { @agenda.count_of(at) > 0 }
+  claim never panics
+  claim terminates
+  claim @is_running(network, flow) and @has_marks_of(old self)
+  claim if (old self).stays_inside(network) { @stays_inside(network) }
+  claim match result {
+    some(at) => at < @visits.size and flow.supply_at(@visits[at].move) > 0
+    none => every visit in @visits { @is_searched(network, flow, visit.move.start()) }
   }
 
-  none
+  loop {
+    invariant @is_running(network, flow) and @has_marks_of(old self)
+    invariant if (old self).stays_inside(network) { @stays_inside(network) }
+    invariant every at, visit in @visits {
+      @agenda.count_of(at) > 0 or @is_searched(network, flow, visit.move.start())
+    }
+
+    decreases @work_left()
+
+    at = try @agenda.next()
+    if flow.supply_at(@visits[at].move) > 0 { return at }
+    spec before = self
+    @reach_neighbors(network, flow, at)
+    prove every visit in before.visits {
+      if before.is_searched(network, flow, visit.move.start()) {
+        @is_searched(network, flow, visit.move.start())
+      }
+    } by {
+      @stays_searched(network, flow, before, visit.move.start())
+    }
+  }
 }
 
 // Reaches each copy from which one more unit could get to this visit in one step.
 fn Search.reach_neighbors(edit self, network: Network, flow: Flow, at: Size) {
+  proved require @is_running(network, flow), @has_exits(network), at < @visits.size
+  proved require flow.supply_at(@visits[at].move) <= 0
+  claim never panics
+  claim @is_running(network, flow) and @has_grown_from(old self)
+  claim if (old self).stays_inside(network) { @stays_inside(network) }
+  claim @is_searched(network, flow, @visits[at].move.start())
+
   Move { tick, node, .. } = @visits[at].move
   for position in 0..@links.outgoing[node].size {
+    invariant @is_running(network, flow) and @has_grown_from(old self)
+    invariant if (old self).stays_inside(network) { @stays_inside(network) }
+    invariant every done in 0..position {
+      @has_arrivals(network, flow, tick, @links.outgoing[node][done])
+    }
+
     edge = @links.outgoing[node][position]
     link = network.edges[edge]
     if link.transit <= flow.horizon() - tick {
-      @reach(
-        network,
-        flow,
-        Move { tick: tick + link.transit, node: link.to, step: :undo_send(edge) },
-        at,
-      )
+      arrival = tick + link.transit
+      @reach(network, flow, Move { tick: arrival, node: link.to, step: :undo_send(edge) }, at)
     }
+  }
+
+  prove every edge, link in network.edges {
+    if link.from == node { @has_arrivals(network, flow, tick, edge) }
   }
 
   if tick < flow.horizon() {
     @reach(network, flow, Move { tick: tick + 1, node, step: :undo_wait }, at)
   }
 
+  spec halfway = self
+  prove @has_grown_from(old self)
+  prove flow.waiting_at(tick, node) == 0 or @visited().has((tick + 1, node))
   for position in 0..@links.incoming[node].size {
+    invariant @is_running(network, flow) and @has_grown_from(old self) and @has_marks_of(halfway)
+    invariant if (old self).stays_inside(network) { @stays_inside(network) }
+    invariant every done in 0..position {
+      @has_senders(network, flow, tick, @links.incoming[node][done])
+    }
+
     edge = @links.incoming[node][position]
     link = network.edges[edge]
     if link.transit <= tick {
-      @reach(
-        network,
-        flow,
-        Move { tick: tick - link.transit, node: link.from, step: :send(edge) },
-        at,
-      )
+      departure = tick - link.transit
+      @reach(network, flow, Move { tick: departure, node: link.from, step: :send(edge) }, at)
     }
+  }
+
+  prove every edge, link in network.edges {
+    if link.to == node { @has_senders(network, flow, tick, edge) }
   }
 
   if tick > 0 {
@@ -148,23 +335,80 @@ fn Search.reach_neighbors(edit self, network: Network, flow: Flow, at: Size) {
   }
 }
 
+// Visits the copy at which this move starts, unless it has been visited or the move has no room.
 inline fn Search.reach(edit self, network: Network, flow: Flow, move: Move, next: Size) {
+  proved require @is_running(network, flow), move.tick < @marks.size, move.node < network.nodes.size
+  proved require @visited().has(move.start())
+    or (move.is_possible(network, flow.horizon())
+      and @leads_on(network, flow, Visit { move, next }, @visits.size))
+  claim never panics
+  claim @is_running(network, flow) and @has_grown_from(old self)
+  claim if (old self).stays_inside(network) and move.end(network).0 < @marks.size {
+    @stays_inside(network)
+  }
+
+  claim @visited().has(move.start()) or flow.room(network, move) == 0
+
   if @marks[move.tick][move.node] >= @number or flow.room_for(network, move) == 0 { return }
   @marks[move.tick][move.node] = @number
   @agenda.add(move.node, @visits.size)
   @visits.push(Visit { move, next })
 }
 
-fn Search.cut_off_visits(edit self) {
-  for visit in @visits { @marks[visit.move.tick][visit.move.node] = cut_off }
+fn Search.cut_off_visits(edit self, network: ProofOnly<Network>, flow: ProofOnly<Flow>) {
+  proved require @is_running(network, flow)
+  claim never panics
+  claim @fits(network) and @marks.size == old @marks.size
+  claim every tick, row in @marks {
+    every node, mark in row {
+      (mark == cut_off) == ((old @marks)[tick][node] >= old @number)
+    }
+  }
+
+  for at, visit in @visits {
+    invariant @marks.size == old @marks.size
+      and every row in @marks { row.size == network.nodes.size }
+    invariant every tick, row in @marks {
+      every node, mark in row {
+        mark == (old @marks)[tick][node]
+          or (mark == cut_off and (old @marks)[tick][node] == @number)
+      }
+    }
+
+    invariant every done in 0..at { @mark_at(@visits[done].move.start()) == cut_off }
+
+    @marks[visit.move.tick][visit.move.node] = cut_off
+  }
 }
 
 // The moves that lead from this visit to an exit.
-fn Search.path_from(self, source: Size) -> List<Move> {
-  var path = List<Move>(), at = source
-  loop {
-    path.push(@visits[at].move)
-    if @visits[at].move.step is :deliver { return path }
+fn Search.path_from(
+  self,
+  network: ProofOnly<Network>,
+  flow: ProofOnly<Flow>,
+  source: Size,
+) -> List<Move> {
+  proved require @is_running(network, flow), @stays_inside(network), source < @visits.size
+  claim never panics
+  claim terminates
+  claim flow.is_path(network, flow.horizon(), result) and result[0] == @visits[source].move
+  claim every move in result { flow.room(network, move) > 0 }
+
+  var path: List<Move> = [@visits[source].move], at = source
+  while @visits[at].move.step is not :deliver {
+    invariant at < @visits.size and path.size > 0
+    invariant path[0] == @visits[source].move and path[path.size - 1] == @visits[at].move
+    invariant flow.is_chain(network, flow.horizon(), path)
+      and every move in path { flow.room(network, move) > 0 }
+    invariant every move in path {
+      every earlier in 0..at { @visits[earlier].move.start() != move.start() }
+    }
+
+    decreases at
+
     at = @visits[at].next
+    path.push(@visits[at].move)
   }
+
+  path
 }

@@ -107,7 +107,13 @@ pub fn solve(network: Network, horizon_limit: Int) -> Outcome fails InvalidInput
     }
 
     if expansion.flow.horizon() == horizon_limit {
-      return :horizon_reached(checked_bottleneck(network, expansion.cut(network), horizon_limit))
+      return :horizon_reached(
+        checked_bottleneck(
+          network,
+          expansion.cut(network, proof_only(horizon_limit)),
+          horizon_limit,
+        )
+      )
     }
   }
 }
@@ -128,7 +134,7 @@ spec fn cannot_finish_by(network: Network, last: Int) -> Bool {
 }
 
 fn checked_plan(network: Network, take expansion: Expansion, horizon_limit: Int) -> Plan {
-  last_cut = expansion.cut(network)
+  last_cut = expansion.cut(network, proof_only(expansion.flow.horizon() - 1))
   var timetable = expansion.into_timetable()
   remove_instant_loops(network, edit timetable)
   schedule = schedules.play(network, timetable) else panic("the search broke a limit")

@@ -4,10 +4,13 @@
 // path may reroute earlier units but never delays a delivery, so as many units as possible are out
 // by every tick, and the first tick at which none remain is the earliest finish.
 
-import ./cut { Cut }
+import ./cut { Cut, has_exits, limits_deliveries }
 import ./flow { Flow, Move }
 import ./network { Network }
-import ./search { Search }
+import ./rules { none_delivers_more, total_delivered }
+import ./search { Search, out_of_search_numbers }
+
+part expansion_proof
 
 pub type Expansion {
   pub readonly flow: Flow,
@@ -16,42 +19,160 @@ pub type Expansion {
   paths: List<List<Move>> = [],
 }
 
+// The flow is valid, and the search has found that no more can be delivered by tick `last`.
+pub spec fn Expansion.is_settled(self, network: Network, last: Int) -> Bool {
+  @flow.is_valid(network)
+    and @search.tick_count() == @flow.sent.size
+    and @search.is_settled(network, @flow, last)
+    and are_paths(network, @flow, @flow.sent.size - 1, @paths)
+    and is_best_until(network, @flow, @flow.sent.size - 2)
+}
+
+spec fn are_paths(network: Network, flow: Flow, horizon: Int, paths: [List<Move>]) -> Bool {
+  every path in paths { flow.is_path(network, horizon, path) }
+}
+
+// Up to tick `last`, no timetable delivers more than the flow, which is short of the supply.
+pub spec fn is_best_until(network: Network, flow: Flow, last: Int) -> Bool {
+  every tick in 0..=last {
+    total_delivered(network, flow.sent, tick) < network.total_supply
+      and none_delivers_more(network, tick, total_delivered(network, flow.sent, tick))
+  }
+}
+
 pub fn Expansion.new(network: Network) -> Expansion {
+  claim never panics
+  claim terminates
+  claim result.is_settled(network, -1) and result.flow.sent.is_empty()
+
   Expansion { flow: Flow.new(network), search: Search.new(network) }
 }
 
 // Adds the next tick, and delivers as much as can be delivered in it.
 pub fn Expansion.add_tick(edit self, network: Network) {
+  proved require @is_settled(network, @flow.horizon()),
+    @flow.sent.is_empty() or @flow.undelivered > 0
+  claim never panics except [out_of_search_numbers]
+  claim terminates
+  claim @flow.sent.size == old @flow.sent.size + 1
+  claim @is_settled(
+    network,
+    if @flow.undelivered > 0 { @flow.horizon() } else { @flow.horizon() - 1 },
+  )
+
   @flow.add_tick(network)
-
-  // Most ticks are like the one before, so its paths are tried again, a tick later.
-  for path in take replace(edit @paths, []) {
-    @send_along(network, path.map(move => Move { ..move, tick: move.tick + 1 }))
-  }
-
+  proof if @flow.horizon() > 0 { (old self).is_best_at_horizon(network) }
+  proof stays_best(network, old @flow, @flow, old @flow.horizon())
+  @repeat_paths(network)
   @search.add_tick(network, @flow)
 
   // Guided searches could take a path for each unit. The number of breadth-first ones doesn't
   // depend on the quantities, so they take over if a tick goes on for long.
   var guided_left = network.edges.size
   while @flow.undelivered > 0 {
+    invariant @flow.sent.size == old @flow.sent.size + 1
+      and @is_settled(network, @flow.horizon() - 1)
+    decreases @flow.undelivered
+
     path = @search.find_path(network, @flow, is_guided: guided_left > 0) else return
     @send_along(network, path)
     if guided_left > 0 { guided_left -= 1 }
   }
 }
 
-// A minimum cut for the last tick that left some supply undelivered.
-pub fn Expansion.cut(self, network: Network) -> Cut { @search.cut(network) }
+// A minimum cut for tick `last`, which is the last that left some supply undelivered.
+pub fn Expansion.cut(self, network: Network, last: ProofOnly<Int>) -> Cut {
+  proved require @is_settled(network, last), last <= @flow.horizon()
+  claim never panics
+  claim if last >= 0 {
+    result.allows(network, last, total_delivered(network, @flow.sent, last))
+  }
+
+  cut = @search.cut(network)
+  proof if last >= 0 {
+    @flow.meets_capacity(network, @search.cut_off_region(), cut, last)
+  }
+
+  cut
+}
 
 // Returns a cut that holds for every horizon, if no more ticks could deliver any more.
 pub fn Expansion.final_cut(edit self, network: Network) -> Cut? {
+  proved require @is_settled(network, @flow.horizon()), @flow.undelivered > 0, @flow.horizon() >= 0
+  claim never panics except [out_of_search_numbers]
+  claim terminates
+  claim @is_settled(network, @flow.horizon()) and identical(@flow, old @flow)
+  claim if result is some(cut) {
+    cut.allows(network, Int.max_value(), total_delivered(network, @flow.sent, @flow.horizon()))
+  }
+
   @search.final_cut(network, @flow)
 }
 
 pub fn Expansion.into_timetable(take self) -> List<List<Int>> { (take @flow).into_timetable() }
 
+// Most ticks are like the one before, so its paths are tried again, a tick later.
+fn Expansion.repeat_paths(edit self, network: Network) {
+  spec last = old @flow.horizon() - 1
+
+  proved require @is_growing(network), are_paths(network, @flow, last, @paths)
+  claim never panics
+  claim terminates
+  claim @is_growing(network) and are_paths(network, @flow, last + 1, @paths)
+  claim @flow.sent.size == old @flow.sent.size and identical(@search, old @search)
+
+  earlier = replace(edit @paths, [])
+  for path in earlier {
+    invariant @is_growing(network) and are_paths(network, @flow, last + 1, @paths)
+    invariant @flow.sent.size == old @flow.sent.size and identical(@search, old @search)
+    invariant are_paths(network, @flow, last, earlier)
+
+    spec before = @flow
+    @send_along(network, a_tick_later(proof_only(network), proof_only(@flow), path))
+    proof paths_stay_paths(network, before, @flow, last, earlier)
+  }
+}
+
+fn a_tick_later(network: ProofOnly<Network>, flow: ProofOnly<Flow>, path: [Move]) -> List<Move> {
+  proved require flow.is_path(network, flow.horizon() - 1, path)
+  claim never panics
+  claim flow.is_path(network, flow.horizon(), result)
+
+  var later = copy path
+  for at in 0..later.size {
+    invariant later.size == path.size
+    invariant every each, move in later {
+      move.tick == path[each].tick + Int(each < at)
+        and move.node == path[each].node
+        and move.step == path[each].step
+    }
+
+    later[at].tick += 1
+  }
+
+  prove every at, move in later {
+    move.is_possible(network, flow.horizon())
+      and move.end(network) == (path[at].end(network).0 + 1, path[at].end(network).1)
+  }
+
+  later
+}
+
 // Sends as many units as fit along a path, and remembers it if any did.
 fn Expansion.send_along(edit self, network: Network, take path: List<Move>) {
+  proved require @is_growing(network), are_paths(network, @flow, @flow.horizon(), @paths)
+  proved require @flow.is_path(network, @flow.horizon(), path)
+  claim never panics
+  claim terminates
+  claim @is_growing(network) and are_paths(network, @flow, @flow.horizon(), @paths)
+  claim @flow.sent.size == old @flow.sent.size and identical(@search, old @search)
+  claim if (old @flow).can_send_along(network, old path) {
+    @flow.undelivered < old @flow.undelivered
+  }
+
+  claim every node, units in @flow.reserve { 0 <= units <= (old @flow.reserve)[node] }
+
   if @flow.send_along(network, path) { @paths.push(path) }
+  proof stays_best(network, old @flow, @flow, @flow.horizon() - 1)
+  proof paths_stay_paths(network, old @flow, @flow, @flow.horizon(), @paths)
 }

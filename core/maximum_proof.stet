@@ -158,6 +158,16 @@ pub spec fn Region.is_past_of(self, network: Network, cut: Cut) -> Bool {
   }
 }
 
+pub spec fn Region.cut(self, network: Network) -> Cut {
+  require @marks.size < 1 << 48, network.nodes.size <= 1 << 48
+  claim @is_past_of(network, result)
+
+  Cut {
+    rows: range_list(0, @marks.size + 1)
+      .map(tick => range_list(0, network.nodes.size).map(node => @has((tick, node)))),
+  }
+}
+
 pub spec fn Region.has_exits_until(self, network: Network, last: Int) -> Bool {
   every tick in 0..=last {
     every node, place in network.nodes {

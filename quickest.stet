@@ -5,12 +5,15 @@
 pub module
 
 import ./core/bottleneck as bottlenecks
+import ./core/conservation { none_delivers_more_than_supply }
 import ./core/cut { Cut }
+import ./core/flow { Flow }
 import ./core/expansion { Expansion }
 import ./core/loops { remove_instant_loops }
 import ./core/network as networks
-import ./core/rules
+import ./core/rules { Attempt, total_delivered }
 import ./core/schedule as schedules
+import ./core/search { out_of_search_numbers }
 
 pub type Network = networks.Network
 pub type Node = networks.Node
@@ -33,8 +36,9 @@ pub type Outcome = finished(Plan) | horizon_reached(Bottleneck)
 // Time and memory grow with the size of the network times the ticks that it has to try.
 pub fn solve(network: Network, horizon_limit: Int) -> Outcome fails InvalidInput {
   claim fails == (horizon_limit < 0)
+  claim terminates
+  claim never panics except [out_of_search_numbers]
 
-  // The rest hold because the search's answer is checked on every call, and a wrong one panics.
   // A plan keeps every limit, accounts for every unit at every tick, and gets them all out.
   claim if succeeds and result is :finished(plan) {
     0 <= plan.schedule.finish <= horizon_limit
@@ -62,6 +66,9 @@ pub fn solve(network: Network, horizon_limit: Int) -> Outcome fails InvalidInput
     every row in plan.schedule.departures { rules.has_no_instant_loop(network, row) }
   }
 
+  // The arrival curve is as high as it can be at every tick.
+  claim if succeeds and result is :finished(plan) { plan.schedule.is_ahead_of_all(network) }
+
   // Nothing finishes sooner than a plan does, or within a limit that was reached.
   claim if succeeds {
     match result {
@@ -81,8 +88,15 @@ pub fn solve(network: Network, horizon_limit: Int) -> Outcome fails InvalidInput
     }
   }
 
-  // No more than its `at_most` would get out, even if the units left behind took up no room.
-  claim if succeeds and bottleneck_of(result) is some(found) { found.limits_every_attempt(network) }
+  // Its `at_most` is just what could get out if the units left behind took up no room.
+  claim if succeeds and bottleneck_of(result) is some(found) {
+    found.limits_every_attempt(network) and found.can_be_met(network)
+  }
+
+  // A plan has that many out in the tick before its finish.
+  claim if succeeds and result is :finished(plan) and plan.bottleneck is some(found) {
+    found.at_most == plan.schedule.delivered[plan.schedule.finish - 1]
+  }
 
   // What a bottleneck lists is in the way of every route, and adds up to its `at_most`.
   claim if succeeds and bottleneck_of(result) is some(found) {
@@ -93,27 +107,27 @@ pub fn solve(network: Network, horizon_limit: Int) -> Outcome fails InvalidInput
 
   var expansion = Expansion.new(network), next_look = 0
   loop {
+    invariant expansion.is_settled(network, expansion.flow.horizon())
+    invariant expansion.flow.sent.is_empty() or expansion.flow.undelivered > 0
+    invariant expansion.flow.horizon() < horizon_limit
+      and 0 <= next_look <= 2 * expansion.flow.sent.size
+    decreases horizon_limit - expansion.flow.horizon()
+
     expansion.add_tick(network)
-    if expansion.flow.undelivered == 0 {
-      return :finished(checked_plan(network, expansion, horizon_limit))
-    }
+    if expansion.flow.undelivered == 0 { return :finished(finished_plan(network, expansion)) }
 
     // Stop early if more ticks can't help. Finding out may visit every copy, so it's done rarely.
-    if expansion.flow.horizon() == min(next_look, horizon_limit) {
-      next_look = 2 * next_look + 1
+    horizon = expansion.flow.horizon()
+    if horizon == min(next_look, horizon_limit) {
+      next_look = 2 * horizon + 1
       if expansion.final_cut(network) is some(cut) {
-        return :horizon_reached(checked_bottleneck(network, cut, horizon_limit))
+        return :horizon_reached(obstacle(network, proof_only(expansion.flow), cut, horizon_limit))
       }
     }
 
-    if expansion.flow.horizon() == horizon_limit {
-      return :horizon_reached(
-        checked_bottleneck(
-          network,
-          expansion.cut(network, proof_only(horizon_limit)),
-          horizon_limit,
-        )
-      )
+    if horizon == horizon_limit {
+      cut = expansion.cut(network, proof_only(horizon))
+      return :horizon_reached(obstacle(network, proof_only(expansion.flow), cut, horizon))
     }
   }
 }
@@ -133,21 +147,72 @@ spec fn cannot_finish_by(network: Network, last: Int) -> Bool {
   }
 }
 
-fn checked_plan(network: Network, take expansion: Expansion, horizon_limit: Int) -> Plan {
-  last_cut = expansion.cut(network, proof_only(expansion.flow.horizon() - 1))
-  var timetable = expansion.into_timetable()
-  remove_instant_loops(network, edit timetable)
-  schedule = schedules.play(network, timetable) else panic("the search broke a limit")
-  finish = schedule.finish
-  if not 0 <= finish <= horizon_limit or schedule.delivered[finish] != network.total_supply {
-    panic("the search didn't get everything out in time")
-  }
-
-  if finish == 0 { return Plan { schedule, bottleneck: none } }
-  Plan { schedule, bottleneck: checked_bottleneck(network, last_cut, finish - 1) }
+// All that `solve` claims of a bottleneck.
+spec fn is_exact(network: Network, found: Bottleneck, horizon: Int) -> Bool {
+  found.horizon == horizon
+    and found.is_true_of(network)
+    and found.limits_every_attempt(network)
+    and found.can_be_met(network)
+    and found.blocks_every_route(network)
+    and found.adds_up(network)
+    and found.divides_supplies(network)
 }
 
-fn checked_bottleneck(network: Network, cut: Cut, horizon: Int) -> Bottleneck {
-  bottlenecks.explain(network, cut, horizon)
-    else panic("the search's cut doesn't rule out finishing")
+fn finished_plan(network: Network, take expansion: Expansion) -> Plan {
+  spec flow = old expansion.flow
+  spec finish = flow.sent.size - 1
+
+  proved require expansion.is_settled(network, finish - 1), flow.undelivered == 0, finish >= 0
+  claim never panics
+  claim terminates
+  claim result.schedule.finish == finish and result.schedule.is_true_of(network)
+  claim result.schedule.accounts_for(network.total_supply)
+    and result.schedule.is_ahead_of_all(network)
+  claim rules.finishes_by(network, result.schedule.departures, finish)
+  claim every row in result.schedule.departures { rules.has_no_instant_loop(network, row) }
+  claim match result.bottleneck {
+    some(found) => finish > 0
+      and is_exact(network, found, finish - 1)
+      and found.at_most == result.schedule.delivered[finish - 1]
+    none => finish == 0
+  }
+
+  last_cut = expansion.cut(network, proof_only(finish - 1))
+  var timetable = expansion.into_timetable()
+  proof flow.is_finished(network)
+  remove_instant_loops(network, edit timetable)
+  schedule = schedules.play(network, timetable) else panic("the search keeps every limit")
+  proof none_delivers_more_than_supply(network, finish)
+  if schedule.finish == 0 { return Plan { schedule, bottleneck: none } }
+
+  proof flow.attempt_is_legal(network, finish - 1)
+  bottleneck = explained(network, last_cut, schedule.finish - 1, proof_only(flow.attempt()))
+  Plan { schedule, bottleneck }
+}
+
+// The bottleneck of a flow that can deliver no more by the horizon.
+fn obstacle(network: Network, flow: ProofOnly<Flow>, cut: Cut, horizon: Int) -> Bottleneck {
+  proved require flow.is_valid(network), flow.undelivered > 0, 0 <= flow.horizon() <= horizon
+  proved require cut.allows(network, horizon, total_delivered(network, flow.sent, flow.horizon()))
+  claim never panics
+  claim terminates
+  claim is_exact(network, result, horizon)
+
+  proof flow.delivers_the_rest(network, flow.horizon())
+  proof flow.delivers_the_rest(network, horizon)
+  proof flow.attempt_is_legal(network, horizon)
+  explained(network, cut, horizon, proof_only(flow.attempt()))
+}
+
+fn explained(network: Network, cut: Cut, horizon: Int, best: ProofOnly<Attempt>) -> Bottleneck {
+  spec most = best.delivered(network, horizon)
+
+  proved require best.is_legal(network, horizon),
+    cut.allows(network, horizon, most),
+    most < network.total_supply
+  claim never panics
+  claim terminates
+  claim is_exact(network, result, horizon) and result.at_most == most
+
+  bottlenecks.explain(network, cut, horizon) else panic("the search's cut rules out finishing")
 }

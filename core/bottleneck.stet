@@ -57,6 +57,13 @@ pub spec fn Bottleneck.limits_every_attempt(self, network: Network) -> Bool {
   }
 }
 
+// And that many can be out by the horizon, if the others are left behind.
+pub spec fn Bottleneck.can_be_met(self, network: Network) -> Bool {
+  any attempt: Attempt {
+    attempt.is_legal(network, @horizon) and attempt.delivered(network, @horizon) == @at_most
+  }
+}
+
 // Every way out by the horizon, or at any time if it holds forever, starts at a cleared node or
 // uses a full edge or node in one of its ticks.
 pub spec fn Bottleneck.blocks_every_route(self, network: Network) -> Bool {

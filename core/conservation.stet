@@ -34,6 +34,18 @@ pub proof fn counts_are_within_supply(network: Network, timetable: [List<Int>], 
   }
 }
 
+pub proof fn none_delivers_more_than_supply(network: Network, tick: Int) {
+  claim rules.none_delivers_more(network, tick, network.total_supply)
+
+  prove every timetable: List<List<Int>> {
+    if rules.is_legal(network, timetable, tick) {
+      total_delivered(network, timetable, tick) <= network.total_supply
+    }
+  } by {
+    counts_are_within_supply(network, timetable, tick)
+  }
+}
+
 pub proof fn term_is_within_sum(count: Int, at: Int, term: fn(Int) -> Int) {
   require 0 <= at < count, every each in 0..count { term(each) >= 0 }
   decreases count

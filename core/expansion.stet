@@ -33,7 +33,7 @@ spec fn are_paths(network: Network, flow: Flow, horizon: Int, paths: [List<Move>
 }
 
 // Up to tick `last`, no timetable delivers more than the flow, which is short of the supply.
-pub spec fn is_best_until(network: Network, flow: Flow, last: Int) -> Bool {
+spec fn is_best_until(network: Network, flow: Flow, last: Int) -> Bool {
   every tick in 0..=last {
     total_delivered(network, flow.sent, tick) < network.total_supply
       and none_delivers_more(network, tick, total_delivered(network, flow.sent, tick))

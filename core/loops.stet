@@ -7,7 +7,10 @@ import ./rules { has_no_instant_loop, is_instant_loop, units_at }
 part loops_proof
 
 pub fn remove_instant_loops(network: Network, edit timetable: List<List<Int>>) {
-  require timetable.all(row => row.size == network.edges.size and row.all(amount => amount >= 0))
+  proved require every row in timetable {
+    row.size == network.edges.size and every amount in row { amount >= 0 }
+  }
+
   claim never panics
   claim terminates
 
@@ -21,6 +24,16 @@ pub fn remove_instant_loops(network: Network, edit timetable: List<List<Int>>) {
     every node in 0..network.nodes.size {
       units_at(network, timetable, tick, node) == units_at(network, old timetable, tick, node)
     }
+  }
+
+  // So a legal timetable stays legal, and has the same arrival curve.
+  claim if rules.is_legal(network, old timetable, timetable.size - 1) {
+    rules.is_legal(network, timetable, timetable.size - 1)
+  }
+
+  claim every tick in 0..timetable.size {
+    rules.total_delivered(network, timetable, tick)
+      == rules.total_delivered(network, old timetable, tick)
   }
 
   spec before = timetable
@@ -42,6 +55,21 @@ pub fn remove_instant_loops(network: Network, edit timetable: List<List<Int>>) {
     }
   } by {
     units_are_unmoved(network, before, timetable, tick, node)
+  }
+
+  prove every tick in 0..timetable.size {
+    rules.total_delivered(network, timetable, tick) == rules.total_delivered(network, before, tick)
+      and (if rules.keeps_capacities(network, before, tick) {
+        rules.keeps_capacities(network, timetable, tick)
+      })
+      and if rules.keeps_waiting_limits(network, before, tick) {
+        rules.keeps_waiting_limits(network, timetable, tick)
+      }
+  } by {
+    prove every node in 0..network.nodes.size {
+      rules.delivered_at(network, timetable, tick, node)
+        == rules.delivered_at(network, before, tick, node)
+    }
   }
 }
 

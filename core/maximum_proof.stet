@@ -130,6 +130,30 @@ pub proof fn Flow.delivers_the_rest(self, network: Network, tick: Int) {
   }
 }
 
+// With nothing left to deliver, the flow is a timetable that gets everything out.
+pub proof fn Flow.is_finished(self, network: Network) {
+  require @is_valid(network), @sent.size > 0, @undelivered == 0
+  claim rules.finishes_by(network, @sent, @sent.size - 1)
+  claim every row in @sent {
+    row.size == network.edges.size and every amount in row { amount >= 0 }
+  }
+
+  @delivers_the_rest(network, @sent.size - 1)
+  prove every node in 0..network.nodes.size { @reserve[node] == 0 and @overflow[node] == 0 } by {
+    sum_without(@reserve, node, units => units)
+    sum_without(@overflow, node, units => units)
+  }
+
+  prove every tick in 0..@sent.size {
+    rules.keeps_capacities(network, @sent, tick)
+      and rules.keeps_waiting_limits(network, @sent, tick)
+  }
+
+  prove every tick, row in @sent {
+    every edge, amount in row { amount == rules.sent(@sent, tick, edge) }
+  }
+}
+
 // A node with no waiting limit is treated as holding the whole supply. That's never in the way.
 pub spec fn Flow.has_room_to_wait(self, network: Network) -> Bool {
   every tick in 0..@sent.size {

@@ -43,6 +43,11 @@ pub spec fn Schedule.accounts_for(self, supply: Int) -> Bool {
     }
 }
 
+// At no tick could a timetable have more units out than this one does.
+pub spec fn Schedule.is_ahead_of_all(self, network: Network) -> Bool {
+  every tick, units in @delivered { rules.none_delivers_more(network, tick, units) }
+}
+
 spec fn is_waiting_row(network: Network, timetable: [List<Int>], tick: Int, row: [Int]) -> Bool {
   row.size == network.nodes.size and every node in 0..row.size {
     row[node] == rules.waiting_at(network, timetable, tick, node)

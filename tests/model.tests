@@ -2,7 +2,7 @@
 // and gives it to the graph library's maximum flow.
 
 import graph
-import quickest { Bottleneck, Network, Schedule, solve }
+import quickest { Bottleneck, FullEdge, FullNode, Network, Schedule, Ticks, solve }
 import random
 
 type Limit = supply(Size) | edge(Size) | node(Size) | unlimited
@@ -84,6 +84,66 @@ fn check_bottleneck(network: Network, found: Bottleneck) {
   }
 }
 
+// The arcs of the minimum cut that's nearest the exits, found by running the flow backward.
+fn nearest_cut(network: Network, horizon: Int) -> List<Arc> {
+  arcs = arcs_until(network, horizon)
+  ends = arcs.map(arc => (arc.to, arc.from))
+  copies = graph.Network.from_edges(copy_of(network, 0, horizon + 1), ends) else panic("a bad arc")
+  is_past = copies.max_flow(sink, source, arcs.map(arc => u32(arc.capacity))).is_source_side
+
+  // A waiting limit of 0 is in the way, but a closed edge or an empty supply isn't worth naming.
+  arcs.filter(
+    arc => is_past[arc.to] and not is_past[arc.from] and (arc.capacity > 0 or arc.limit is :node(_))
+  )
+}
+
+// The unbroken runs of ticks in which these arcs have this limit, in order.
+fn runs_of(arcs: [Arc], limit: Limit) -> List<Ticks> {
+  ticks = arcs.filter(arc => arc.limit == limit).map(arc => arc.tick)
+  firsts = ticks.filter(tick => not ticks.has(tick - 1))
+  lasts = ticks.filter(tick => not ticks.has(tick + 1))
+  List.filled_by(firsts.size, at => Ticks { first: firsts[at], last: lasts[at] })
+}
+
+// It lists just the cut that's nearest the exits, in order, with each run as long as it can be.
+fn check_lists(network: Network, found: Bottleneck) {
+  // One that holds forever has to count the slowest route as leading to an exit.
+  extra_ticks = if found.holds_forever { network.edges.sum(link => link.transit) + 1 } else { 0 }
+  arcs = nearest_cut(network, found.horizon + extra_ticks)
+  var full_edges = List<FullEdge>(), full_nodes = List<FullNode>()
+  var cleared_nodes = List<Size>(), held_nodes = List<Size>()
+  for edge in 0..network.edges.size {
+    for ticks in runs_of(arcs, :edge(edge)) { full_edges.push(FullEdge { edge, ticks }) }
+  }
+
+  for node, place in network.nodes {
+    for ticks in runs_of(arcs, :node(node)) { full_nodes.push(FullNode { node, ticks }) }
+    if arcs.any(arc => arc.limit == :supply(node)) {
+      cleared_nodes.push(node)
+    } else if place.supply > 0 {
+      held_nodes.push(node)
+    }
+  }
+
+  expect found.full_edges == full_edges and found.full_nodes == full_nodes
+  expect found.cleared_nodes == cleared_nodes and found.held_nodes == held_nodes
+}
+
+// What a plan's bottleneck calls full is full in that plan's own schedule.
+fn check_fullness(network: Network, schedule: Schedule, found: Bottleneck) {
+  for full in found.full_edges {
+    for tick in full.ticks.first..=full.ticks.last {
+      expect schedule.departures[tick][full.edge] == network.edges[full.edge].capacity
+    }
+  }
+
+  for full in found.full_nodes {
+    for tick in full.ticks.first..=full.ticks.last {
+      expect network.nodes[full.node].waiting_limit == schedule.waiting[tick][full.node]
+    }
+  }
+}
+
 // Counts each tick afresh from the departures.
 fn check_schedule(network: Network, schedule: Schedule) {
   for tick in 0..=schedule.finish {
@@ -114,11 +174,15 @@ fn check(network: Network, horizon_limit: Int) {
   match solve(network, horizon_limit) {
     :finished(plan) => {
       check_schedule(network, plan.schedule)
-      if plan.bottleneck is some(found) { check_bottleneck(network, found) }
+      found = plan.bottleneck else return
+      check_bottleneck(network, found)
+      check_lists(network, found)
+      check_fullness(network, plan.schedule, found)
     }
     :horizon_reached(found) => {
       expect most_out_by(network, horizon_limit) < network.total_supply
       check_bottleneck(network, found)
+      check_lists(network, found)
     }
   }
 }

@@ -151,3 +151,60 @@ test "a room that's exactly full isn't mistaken for a dead end" {
   _ = network.add_edge(room, street, transit: 3, capacity: 1)
   expect plan_for(network).schedule.finish == 6
 }
+
+test "the README's example gives what it prints" {
+  var network = Network.new()
+  hall = network.add_node(supply: 10)
+  landing = network.add_node(waiting_limit: 2)
+  street = network.add_exit()
+  stairs = network.add_edge(hall, landing, transit: 2, capacity: 5)
+  door = network.add_edge(landing, street, transit: 1, capacity: 3)
+  plan = plan_for(network)
+  expect plan.schedule.departures.map(row => row[stairs]) == [3, 3, 3, 1, 0, 0, 0]
+  expect plan.schedule.delivered == [0, 0, 0, 3, 6, 9, 10]
+  expect plan.bottleneck is some(found) and found.full_edges == [full_edge(door, 2, 4)]
+}
+
+test "of two equally tight doors, the one nearer the exit is the bottleneck" {
+  var network = Network.new()
+  room = network.add_node(supply: 6)
+  lobby = network.add_node()
+  street = network.add_exit()
+  _ = network.add_edge(room, lobby, transit: 1, capacity: 2)
+  outer = network.add_edge(lobby, street, transit: 1, capacity: 2)
+  expect plan_for(network).bottleneck is some(found)
+    and found.full_edges == [full_edge(outer, 1, 2)]
+}
+
+// Nobody may stand still, so those who can't get out yet pace the corridor, both ways at once.
+test "units with nowhere to wait go round a loop, whose two edges don't share a capacity" {
+  var network = Network.new()
+  near = network.add_node(supply: 3, waiting_limit: 0)
+  far = network.add_node(supply: 2, waiting_limit: 0)
+  street = network.add_exit()
+  _ = network.add_edge(near, far, transit: 1, capacity: 2)
+  _ = network.add_edge(far, near, transit: 1, capacity: 2)
+  _ = network.add_edge(near, street, transit: 0, capacity: 1)
+  expect plan_for(network).schedule.departures
+    == [[2, 2, 1], [1, 2, 1], [1, 1, 1], [0, 1, 1], [0, 0, 1]]
+}
+
+test "a loop is no way out, and is reported without trying every tick" {
+  var network = one_door(supply: 1, transit: 1, capacity: 1)
+  trapped = network.add_node(supply: 2, waiting_limit: 0)
+  _ = network.add_edge(trapped, trapped, transit: 3, capacity: 2)
+  found = obstacle_in(network, Int.max_value())
+  expect found.holds_forever and found.at_most == 1 and found.held_nodes == [trapped]
+}
+
+test "a node with no waiting limit can hold the largest supply" {
+  most = Int.max_value()
+  var network = Network.new()
+  train = network.add_node(supply: most, waiting_limit: 0)
+  platform = network.add_node()
+  street = network.add_exit()
+  _ = network.add_edge(train, platform, transit: 0, capacity: most)
+  _ = network.add_edge(platform, street, transit: 2, capacity: 1)
+  found = obstacle_in(network, 4)
+  expect found.at_most == 3 and found.full_edges == [full_edge(1, 0, 2)]
+}

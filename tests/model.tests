@@ -297,3 +297,56 @@ test "larger networks, over many ticks, agree with the plain version" {
   expect most_out_by(network, plan.schedule.finish) == network.total_supply
   check_bottleneck(network, plan.bottleneck else panic("there's no bottleneck"))
 }
+
+// Most nodes have a way out, and little room to wait, so paths have to reroute earlier units.
+fn crowded_network(edit rng: random.Rng) -> Network {
+  var network = Network.new()
+  for _ in 0..1 + rng.below(3) { _ = network.add_exit() }
+  for _ in 0..20 + rng.below(30) {
+    supply = if rng.below(4) == 0 { rng.below(30) } else { 0 }
+    limit = if rng.below(4) == 0 { none } else { max(supply + rng.below(5) - 1, 0) }
+    node = network.add_node(supply, limit)
+    _ = network.add_edge(node, rng.below(node), rng.below(4), 1 + rng.below(4))
+  }
+
+  size = network.nodes.size
+  for _ in 0..2 * size {
+    _ = network.add_edge(rng.below(size), rng.below(size), rng.below(4), rng.below(4))
+  }
+
+  network
+}
+
+test "generated networks of up to 50 nodes agree with the plain version at every tick" (seed: u64) {
+  set_time_limit(120s)
+  var rng = random.new(seed)
+  check(crowded_network(edit rng), rng.below(60))
+}
+
+test "every small network of two rooms agrees with the plain version" {
+  set_time_limit(120s)
+  limits: List<Int?> = [none, 0, 1]
+  (first_limit, second_limit) = (each(limits), each(limits))
+
+  // Each of the four edges is closed, instant, slow or wide.
+  kinds = [(1, 0), (0, 1), (2, 1), (1, 2)]
+  for (first_supply, second_supply) in [(3, 0), (2, 2)] {
+    for choices in 0..256 {
+      var network = Network.new()
+      _ = network.add_node(first_supply, first_limit)
+      _ = network.add_node(second_supply, second_limit)
+      _ = network.add_exit()
+      for at, (from, to) in [(0, 1), (1, 0), (0, 2), (1, 2)] {
+        (transit, capacity) = kinds[(choices >> (2 * at)) % 4]
+        _ = network.add_edge(from, to, transit, capacity)
+      }
+
+      for horizon_limit in [1, 12] { check(network, horizon_limit) }
+    }
+  }
+}
+
+test "the same network always gives the same answer" (seed: u64) {
+  var rng = random.new(seed), again = random.new(seed)
+  expect solve(random_network(edit rng), 30) == solve(random_network(edit again), 30)
+}

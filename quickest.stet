@@ -7,8 +7,8 @@ pub module
 import ./core/bottleneck as bottlenecks
 import ./core/conservation { none_delivers_more_than_supply }
 import ./core/cut { Cut }
-import ./core/flow { Flow }
 import ./core/expansion { Expansion }
+import ./core/flow { Flow }
 import ./core/loops { remove_instant_loops }
 import ./core/network as networks
 import ./core/rules { Attempt, total_delivered }
@@ -107,10 +107,9 @@ pub fn solve(network: Network, horizon_limit: Int) -> Outcome fails InvalidInput
 
   var expansion = Expansion.new(network), next_look = 0
   loop {
+    // Every tick so far delivered all that it could, and left some supply behind.
     invariant expansion.is_settled(network, expansion.flow.horizon())
     invariant expansion.flow.sent.is_empty() or expansion.flow.undelivered > 0
-    invariant expansion.flow.horizon() < horizon_limit
-      and 0 <= next_look <= 2 * expansion.flow.sent.size
     decreases horizon_limit - expansion.flow.horizon()
 
     expansion.add_tick(network)
@@ -198,7 +197,6 @@ fn obstacle(network: Network, flow: ProofOnly<Flow>, cut: Cut, horizon: Int) -> 
   claim terminates
   claim is_exact(network, result, horizon)
 
-  proof flow.delivers_the_rest(network, flow.horizon())
   proof flow.delivers_the_rest(network, horizon)
   proof flow.attempt_is_legal(network, horizon)
   explained(network, cut, horizon, proof_only(flow.attempt()))

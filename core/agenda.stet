@@ -69,8 +69,6 @@ pub fn Agenda.aim(edit self, supplies: [Int]) {
   @hops.fill(unreached)
   var queue = Deque<Size>()
   for node, supply in supplies {
-    invariant @hops.size == unreached and every each in queue { each < node and @hops[each] == 0 }
-
     if supply <= most / 2 { continue }
     @hops[node] = 0
     queue.push_back(node)

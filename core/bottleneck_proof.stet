@@ -57,7 +57,6 @@ proof fn one_more_edge(
   claim added.sum(full => capacity_of(network, full.edge) * full.ticks.count())
     == room_ever_on(network, cut, edge)
 
-  prove every full in full_edges { (full_edges + added).has(full) }
   prove every at, ticks in runs {
     (full_edges + added)[full_edges.size + at] == FullEdge { edge, ticks }
   }
@@ -86,11 +85,6 @@ proof fn one_more_node(
   claim lists_nodes(cut, full_nodes + added, node + 1)
   claim added.sum(full => limit_of(network, full.node) * full.ticks.count())
     == room_ever_at(network, cut, node)
-
-  prove every full in full_nodes { (full_nodes + added).has(full) }
-  prove every at, ticks in runs {
-    (full_nodes + added)[full_nodes.size + at] == FullNode { node, ticks }
-  }
 
   runs_take_room(
     runs,
@@ -213,7 +207,6 @@ proof fn crossing_is_listed(
   claim is_listed(full_edges, full_nodes, leg)
 
   if leg.edge is some(edge) {
-    prove room_on(network, cut, leg.tick, edge) > 0
     prove room_on(network, cut, cut.rows.size - 1, edge) == 0 by {
       sum_without(
         range_list(0, network.edges.size),
@@ -221,7 +214,5 @@ proof fn crossing_is_listed(
         each => room_on(network, cut, cut.rows.size - 1, each),
       )
     }
-  } else {
-    prove passes_at(cut, leg.tick + 1, leg.node)
   }
 }

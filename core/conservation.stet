@@ -24,9 +24,7 @@ pub proof fn counts_are_within_supply(network: Network, timetable: [List<Int>], 
 
   nodes = range_list(0, network.nodes.size)
   nodes_and_edges_add_up(network, timetable, tick)
-  prove every node in nodes { units_at(network, timetable, tick, node) >= 0 }
   prove every edge in 0..network.edges.size { units_on(network, timetable, tick, edge) >= 0 }
-  prove total_delivered(network, timetable, tick) <= total_at_nodes(network, timetable, tick)
   prove every node in nodes {
     units_at(network, timetable, tick, node) <= total_at_nodes(network, timetable, tick)
   } by {

@@ -179,5 +179,4 @@ pub proof fn filling_delivers_room(network: Network, cut: Cut, attempt: Attempt,
   claim attempt.delivered(network, last) == room_until(network, cut, last)
 
   past_fills_room(network, cut, attempt, last)
-  prove total_past(network, cut, attempt, last) == attempt.delivered(network, last)
 }

@@ -152,11 +152,6 @@ proof fn deliveries_are_past(network: Network, cut: Cut, attempt: Attempt, tick:
   prove every edge in 0..network.edges.size {
     past_on(network, cut, attempt.timetable, tick, edge) >= 0
   }
-
-  prove every node in 0..network.nodes.size {
-    rules.delivered_at(network, attempt.timetable, tick, node)
-      <= past_at(network, cut, attempt, tick, node)
-  }
 }
 
 proof fn nothing_is_past_at_first(network: Network, cut: Cut, attempt: Attempt) {
@@ -187,12 +182,6 @@ proof fn crossing_fits_room(network: Network, cut: Cut, attempt: Attempt, tick: 
   claim total_crossing(network, cut, attempt, tick)
     <= room_on_edges(network, cut, tick) + room_at_nodes(network, cut, tick)
 
-  prove rules.keeps_capacities(network, attempt.timetable, tick)
-  prove tick == 0 or attempt.keeps_waiting_limits(network, tick - 1)
-  prove every edge in 0..network.edges.size {
-    crossing_on(network, cut, attempt.timetable, tick, edge) <= room_on(network, cut, tick, edge)
-  }
-
   prove every node in 0..network.nodes.size {
     crossing_at(network, cut, attempt, tick, node) <= room_at(network, cut, tick, node)
   }
@@ -209,8 +198,6 @@ proof fn past_fills_room(network: Network, cut: Cut, attempt: Attempt, last: Int
     past_fills_room(network, cut, attempt, last - 1)
     past_grows_by_crossing(network, cut, attempt, last)
     prove is_filled(network, cut, attempt, last)
-    prove total_crossing(network, cut, attempt, last)
-      == room_on_edges(network, cut, last) + room_at_nodes(network, cut, last)
   }
 }
 

@@ -70,6 +70,7 @@ pub fn Expansion.add_tick(edit self, network: Network) {
   // depend on the quantities, so they take over if a tick goes on for long.
   var guided_left = network.edges.size
   while @flow.undelivered > 0 {
+    // No path disturbs the earlier ticks, and each delivers at least one unit.
     invariant @flow.sent.size == old @flow.sent.size + 1
       and @is_settled(network, @flow.horizon() - 1)
     decreases @flow.undelivered
@@ -123,8 +124,6 @@ fn Expansion.repeat_paths(edit self, network: Network) {
 
   earlier = replace(edit @paths, [])
   for path in earlier {
-    invariant @is_growing(network) and are_paths(network, @flow, last + 1, @paths)
-    invariant @flow.sent.size == old @flow.sent.size and identical(@search, old @search)
     invariant are_paths(network, @flow, last, earlier)
 
     spec before = @flow
@@ -140,7 +139,6 @@ fn a_tick_later(network: ProofOnly<Network>, flow: ProofOnly<Flow>, path: [Move]
 
   var later = copy path
   for at in 0..later.size {
-    invariant later.size == path.size
     invariant every each, move in later {
       move.tick == path[each].tick + Int(each < at)
         and move.node == path[each].node

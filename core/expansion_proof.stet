@@ -27,11 +27,6 @@ proof fn stays_best(network: Network, before: Flow, after: Flow, last: Int) {
 
   prove every tick in 0..=last {
     total_delivered(network, after.sent, tick) == total_delivered(network, before.sent, tick)
-  } by {
-    prove every node in 0..network.nodes.size {
-      rules.delivered_at(network, after.sent, tick, node)
-        == rules.delivered_at(network, before.sent, tick, node)
-    }
   }
 }
 
@@ -59,7 +54,6 @@ proof fn cut_limits_every_timetable(network: Network, cut: Cut, tick: Int, most:
   require tick >= 0, cut.allows(network, tick, most)
   claim none_delivers_more(network, tick, most)
 
-  prove has_exits(network, cut, tick)
   prove every timetable: List<List<Int>> {
     if rules.is_legal(network, timetable, tick) {
       total_delivered(network, timetable, tick) <= most

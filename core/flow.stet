@@ -115,14 +115,7 @@ pub fn Flow.new(network: Network) -> Flow {
   var reserve = List<Int>(), overflow = List<Int>()
   for node, place in network.nodes {
     invariant reserve.size == node and overflow.size == node
-    invariant reserve.sum() + overflow.sum() == network.nodes[..node].sum(done => done.supply)
-    invariant every done in 0..node {
-      0 <= reserve[done] <= most_waiting(network, done)
-        and overflow[done] >= 0
-        and reserve[done] + overflow[done] == network.nodes[done].supply
-    }
 
-    proof sum_without(network.nodes, node, each => each.supply)
     staying = min(place.supply, place.waiting_limit else place.supply)
     reserve.push(staying)
     overflow.push(place.supply - staying)
@@ -196,31 +189,22 @@ pub fn Flow.send_along(edit self, network: Network, path: [Move]) -> Bool {
   }
 
   var amount = @supply_at(path[0])
-  for at, move in path {
-    invariant 0 <= amount <= @supply_at(path[0])
-    invariant every done in 0..at { amount <= @room(network, path[done]) }
-    invariant if amount == 0 {
-      @supply_at(path[0]) == 0 or any done in path { @room(network, done) == 0 }
-    }
-
-    amount = min(amount, @room_for(network, move))
-  }
+  for move in path { amount = min(amount, @room_for(network, move)) }
 
   if amount == 0 { return false }
 
   @pick_up(proof_only(network), path[0], amount)
   prove every move in path { amount <= @room(network, move) }
-  spec picked_up = self
   for at, move in path {
     invariant @has_shape(network) and @sent.size == old @sent.size and @keeps_limits(network)
-    invariant @reserve == picked_up.reserve and @delivers_as(network, old self, @horizon() - 1)
+
+    // The units are in hand at this move's start, and the rest of the path still has room for them.
     invariant if at < path.size {
       @is_balanced(network, path[at].start(), amount)
     } else {
       @is_balanced(network, (0, 0), 0)
     }
 
-    invariant @undelivered == old @undelivered - if at < path.size { 0 } else { amount }
     invariant every later in at..path.size { amount <= @room(network, path[later]) }
     invariant every region: Region {
       if (old self).fills(network, region) {

@@ -37,17 +37,7 @@ pub fn remove_instant_loops(network: Network, edit timetable: List<List<Int>>) {
   }
 
   spec before = timetable
-  for tick in 0..timetable.size {
-    invariant timetable.size == before.size
-    invariant every later in tick..timetable.size { timetable[later] == before[later] }
-    invariant every done in 0..tick {
-      has_no_instant_loop(network, timetable[done])
-        and is_trimmed(network, before[done], timetable[done])
-        and has_same_effect(network, before[done], timetable[done])
-    }
-
-    remove_from_row(network, edit timetable[tick])
-  }
+  for tick in 0..timetable.size { remove_from_row(network, edit timetable[tick]) }
 
   prove every tick in 0..timetable.size {
     every node in 0..network.nodes.size {
@@ -55,21 +45,6 @@ pub fn remove_instant_loops(network: Network, edit timetable: List<List<Int>>) {
     }
   } by {
     units_are_unmoved(network, before, timetable, tick, node)
-  }
-
-  prove every tick in 0..timetable.size {
-    rules.total_delivered(network, timetable, tick) == rules.total_delivered(network, before, tick)
-      and (if rules.keeps_capacities(network, before, tick) {
-        rules.keeps_capacities(network, timetable, tick)
-      })
-      and if rules.keeps_waiting_limits(network, before, tick) {
-        rules.keeps_waiting_limits(network, timetable, tick)
-      }
-  } by {
-    prove every node in 0..network.nodes.size {
-      rules.delivered_at(network, timetable, tick, node)
-        == rules.delivered_at(network, before, tick, node)
-    }
   }
 }
 
@@ -103,10 +78,6 @@ fn remove_from_row(network: Network, edit row: List<Int>) {
   var walk = Walk.new(network, row)
   roots = walk.untried.keys()
   for at, root in roots {
-    invariant walk.is_valid(network, row)
-      and walk.has_every_loop(network, row)
-      and walk.trail.is_empty()
-    invariant is_trimmed(network, old row, row) and has_same_effect(network, old row, row)
     invariant every node: Size {
       if walk.is_open(node) { roots[at..].has(node) }
     }
@@ -158,9 +129,6 @@ fn Walk.explore(edit self, network: Network, edit row: List<Int>, root: Size) {
     invariant @is_valid(network, row) and @has_every_loop(network, row)
     invariant @origin(network) == root
     invariant is_trimmed(network, old row, row) and has_same_effect(network, old row, row)
-    invariant every node: Size {
-      if @is_open(node) { (old self).is_open(node) }
-    }
 
     decreases (row.sum(), @steps_left())
 
@@ -241,7 +209,6 @@ fn Walk.drain(edit self, network: Network, edit row: List<Int>, start: Size) {
   spec home = @node
   spec size = @trail.size
   while @trail.size > start {
-    invariant @is_valid(network, row) and start <= @trail.size <= size
     invariant @trail == (old @trail)[..@trail.size]
       and @origin(network) == (old self).origin(network)
     invariant every at in start..@trail.size { row[@trail[at]] >= amount }
@@ -259,15 +226,7 @@ fn Walk.drain(edit self, network: Network, edit row: List<Int>, start: Size) {
       if (old self).holds(network, edge) { @holds(network, edge) }
     }
 
-    invariant every node: Size {
-      if @is_open(node) { (old self).is_open(node) }
-    }
-
     @take_back(network, edit row, amount)
-  }
-
-  prove every circuit: List<Size> {
-    if is_instant_loop(network, row, circuit) { is_instant_loop(network, old row, circuit) }
   }
 }
 

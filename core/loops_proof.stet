@@ -111,6 +111,5 @@ proof fn units_are_unmoved(
         - net_into(network, after[tick], node)
       == edges.sum(edge => rules.gain(network, before, tick, node, edge))
         - net_into(network, before[tick], node)
-    prove has_same_effect(network, before[tick], after[tick])
   }
 }

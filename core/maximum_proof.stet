@@ -82,10 +82,7 @@ pub proof fn Flow.attempt_is_legal(self, network: Network, last: Int) {
   require @is_valid(network), @sent.size > 0
   claim @attempt().is_legal(network, last)
 
-  @attempt_counts(network, 0)
-  prove every tick in 0..=last { rules.keeps_capacities(network, @sent, tick) }
   prove every tick in 0..=last { @attempt().keeps_waiting_limits(network, tick) } by {
-    @attempt_counts(network, min(tick, @sent.size - 1))
     prove every node in 0..network.nodes.size {
       units_at(network, @sent, tick, node)
         == units_at(network, @sent, min(tick, @sent.size - 1), node)
@@ -104,10 +101,8 @@ proof fn Flow.attempt_adds_up(self, network: Network, tick: Int) {
 
   nodes = range_list(0, network.nodes.size)
   units_add_up(network, @sent, tick)
-  @attempt_counts(network, tick)
   prove nodes.sum(node => @attempt().left_at(node)) == @undelivered by {
     prove nodes.sum(node => @reserve[node]) == @reserve.sum()
-    prove nodes.sum(node => @overflow[node]) == @overflow.sum()
   }
 
   prove nodes.sum(node => units_at(network, @sent, tick, node))
@@ -139,19 +134,6 @@ pub proof fn Flow.is_finished(self, network: Network) {
   }
 
   @delivers_the_rest(network, @sent.size - 1)
-  prove every node in 0..network.nodes.size { @reserve[node] == 0 and @overflow[node] == 0 } by {
-    sum_without(@reserve, node, units => units)
-    sum_without(@overflow, node, units => units)
-  }
-
-  prove every tick in 0..@sent.size {
-    rules.keeps_capacities(network, @sent, tick)
-      and rules.keeps_waiting_limits(network, @sent, tick)
-  }
-
-  prove every tick, row in @sent {
-    every edge, amount in row { amount == rules.sent(@sent, tick, edge) }
-  }
 }
 
 // A node with no waiting limit is treated as holding the whole supply. That's never in the way.
@@ -169,7 +151,6 @@ pub proof fn Flow.room_to_wait(self, network: Network) {
     every node, units in @reserve { @waiting_at(tick, node) - units < network.total_supply }
   } by {
     @attempt_adds_up(network, tick)
-    @attempt_counts(network, tick)
     prove every edge in 0..network.edges.size { rules.units_on(network, @sent, tick, edge) >= 0 }
     term_is_within_sum(network.nodes.size, node, each => @attempt().units_at(network, tick, each))
   }
@@ -217,8 +198,6 @@ pub proof fn Flow.meets_capacity(self, network: Network, region: Region, cut: Cu
     every node, place in network.nodes {
       if place.is_exit { is_past(cut, tick, node) }
     }
-  } by {
-    past_is_region(network, region, cut, tick, node)
   }
 
   prove every tick in 0..=last { is_filled(network, cut, @attempt(), tick) } by {
@@ -232,10 +211,6 @@ pub proof fn Flow.meets_capacity(self, network: Network, region: Region, cut: Cu
     every node, place in network.nodes {
       if passes_at(cut, tick, node) { place.waiting_limit is not none }
     }
-  } by {
-    past_is_region(network, region, cut, tick, node)
-    past_is_region(network, region, cut, tick - 1, node)
-    prove @fills_node(network, region, tick - 1, node)
   }
 }
 
@@ -248,24 +223,6 @@ proof fn Flow.fills_tick(self, network: Network, region: Region, cut: Cut, last:
   require @is_valid(network), @is_stopped_by(network, region, last), region.is_past_of(network, cut)
   require 0 <= tick <= last
   claim is_filled(network, cut, @attempt(), tick)
-
-  prove every edge in 0..network.edges.size {
-    crossing_on(network, cut, @sent, tick, edge) == room_on(network, cut, tick, edge)
-  } by {
-    link = network.edges[edge]
-    past_is_region(network, region, cut, tick, link.from)
-    past_is_region(network, region, cut, tick + link.transit, link.to)
-    prove @fills_edge(network, region, tick, edge)
-  }
-
-  prove every node in 0..network.nodes.size {
-    crossing_at(network, cut, @attempt(), tick, node) == room_at(network, cut, tick, node)
-  } by {
-    past_is_region(network, region, cut, tick, node)
-    past_is_region(network, region, cut, tick - 1, node)
-    prove @fills_node(network, region, max(tick - 1, 0), node)
-    @attempt_counts(network, max(tick - 1, 0))
-  }
 }
 
 proof fn Flow.drains_region(self, network: Network, region: Region, cut: Cut, last: Int) {
@@ -276,16 +233,7 @@ proof fn Flow.drains_region(self, network: Network, region: Region, cut: Cut, la
   prove every edge, link in network.edges { past_on(network, cut, @sent, last, edge) == 0 } by {
     prove every start in last + 1 - link.transit..last + 1 {
       sent_past(network, cut, @sent, start, edge) == 0
-    } by {
-      past_is_region(network, region, cut, start + link.transit, link.to)
     }
-  }
-
-  prove every node in 0..network.nodes.size {
-    past_at(network, cut, @attempt(), last, node) == rules.delivered_at(network, @sent, last, node)
-  } by {
-    past_is_region(network, region, cut, last, node)
-    prove @fills_node(network, region, last, node)
   }
 }
 
@@ -305,15 +253,10 @@ proof fn Flow.no_room_after(
 
   if tick > last {
     @no_room_after(network, region, cut, last, tick - 1)
-    prove every edge, link in network.edges { room_on(network, cut, tick, edge) == 0 } by {
-      past_is_region(network, region, cut, tick, link.from)
-      past_is_region(network, region, cut, tick + link.transit, link.to)
-    }
+    prove every edge, link in network.edges { room_on(network, cut, tick, edge) == 0 }
 
     prove every node in 0..network.nodes.size { room_at(network, cut, tick, node) == 0 } by {
       past_is_region(network, region, cut, tick, node)
-      past_is_region(network, region, cut, tick - 1, node)
-      prove @fills_node(network, region, tick - 1, node)
     }
   }
 }

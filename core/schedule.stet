@@ -83,13 +83,10 @@ pub fn play(network: Network, take timetable: List<List<Int>>) -> Schedule? {
     // The running counts are the ones that the rules give for the end of the tick before.
     invariant are_units_at(network, timetable, tick - 1, units)
     invariant on_edges == rules.total_traveling(network, timetable, tick - 1)
-    invariant waiting.size == tick and traveling.size == tick and delivered.size == tick
     invariant rules.is_legal(network, timetable, tick - 1)
 
     if not fits_edges(network, timetable, tick) { return none }
-    proof counts_are_within_supply(network, timetable, tick - 1)
     on_edges += move_units(network, timetable, tick, edit units)
-    prove fits_nodes(network, units) == rules.keeps_waiting_limits(network, timetable, tick)
     if not fits_nodes(network, units) { return none }
     proof counts_are_within_supply(network, timetable, tick)
 

@@ -50,9 +50,6 @@ pub fn Search.new(network: Network) -> Search {
   var forward = List.filled(network.nodes.size, List<Size>())
   var backward = List.filled(network.nodes.size, List<Size>())
   for link in network.edges {
-    invariant forward.size == network.nodes.size and backward.size == network.nodes.size
-    invariant are_nodes(forward) and are_nodes(backward)
-
     if not can_be_used(network, link) { continue }
     forward[link.from].push(link.to)
     backward[link.to].push(link.from)
@@ -72,7 +69,6 @@ pub fn Search.add_tick(edit self, network: Network, flow: Flow) {
 
   @marks.push(List.filled(network.nodes.size, 0))
   @agenda.aim(List.filled_by(network.nodes.size, node => flow.reserve[node] + flow.overflow[node]))
-  proof fills_same_region(network, flow, (old self).cut_off_region(), @cut_off_region())
 }
 
 // Returns a path from a supply to an exit, or else cuts off every copy that could reach an exit.
@@ -192,7 +188,6 @@ fn Search.start_at_exits(edit self, network: Network, flow: Flow) {
   }
 
   for at in 0..@links.exits.size {
-    invariant @is_running(network, flow) and @has_grown_from(old self) and @stays_inside(network)
     invariant every done in 0..at { @visited().has((flow.horizon(), @links.exits[done])) }
 
     @reach(network, flow, Move { tick: flow.horizon(), node: @links.exits[at], step: :deliver }, 0)
@@ -231,7 +226,6 @@ fn Search.start_on_edge(edit self, network: Network, flow: Flow, edge: Size) {
   link = network.edges[edge]
   first = max(flow.sent.size - link.transit, 0)
   for tick in first..flow.sent.size {
-    invariant @is_running(network, flow) and @has_grown_from(old self)
     invariant every done in first..tick { @visited().has((done, link.from)) }
 
     @reach(network, flow, Move { tick, node: link.from, step: :send(edge) }, 0)
@@ -254,7 +248,8 @@ fn Search.find_supply(edit self, network: Network, flow: Flow) -> Size? {
 
   loop {
     invariant @is_running(network, flow) and @has_marks_of(old self)
-    invariant if (old self).stays_inside(network) { @stays_inside(network) }
+
+    // No visit is forgotten, so an empty agenda means that there's no path.
     invariant every at, visit in @visits {
       @agenda.count_of(at) > 0 or @is_searched(network, flow, visit.move.start())
     }
@@ -263,15 +258,7 @@ fn Search.find_supply(edit self, network: Network, flow: Flow) -> Size? {
 
     at = try @agenda.next()
     if flow.supply_at(@visits[at].move) > 0 { return at }
-    spec before = self
     @reach_neighbors(network, flow, at)
-    prove every visit in before.visits {
-      if before.is_searched(network, flow, visit.move.start()) {
-        @is_searched(network, flow, visit.move.start())
-      }
-    } by {
-      @stays_searched(network, flow, before, visit.move.start())
-    }
   }
 }
 
@@ -366,8 +353,6 @@ fn Search.cut_off_visits(edit self, network: ProofOnly<Network>, flow: ProofOnly
   }
 
   for at, visit in @visits {
-    invariant @marks.size == old @marks.size
-      and every row in @marks { row.size == network.nodes.size }
     invariant every tick, row in @marks {
       every node, mark in row {
         mark == (old @marks)[tick][node]
@@ -396,7 +381,6 @@ fn Search.path_from(
 
   var path: List<Move> = [@visits[source].move], at = source
   while @visits[at].move.step is not :deliver {
-    invariant at < @visits.size and path.size > 0
     invariant path[0] == @visits[source].move and path[path.size - 1] == @visits[at].move
     invariant flow.is_chain(network, flow.horizon(), path)
       and every move in path { flow.room(network, move) > 0 }

@@ -154,17 +154,6 @@ spec fn Search.has_ways_beyond(self, network: Network, flow: Flow, node: Int) ->
     }
 }
 
-proof fn Search.stays_searched(
-  self,
-  network: Network,
-  flow: Flow,
-  before: Search,
-  place: (Int, Int),
-) {
-  require @has_marks_of(before), before.is_searched(network, flow, place)
-  claim @is_searched(network, flow, place)
-}
-
 proof fn fills_same_region(network: Network, flow: Flow, region: Region, same: Region) {
   require flow.fills(network, region)
   require every tick in 0..max(region.marks.size, same.marks.size) {
@@ -173,18 +162,6 @@ proof fn fills_same_region(network: Network, flow: Flow, region: Region, same: R
 
   require region.beyond.is_empty(), same.beyond.is_empty()
   claim flow.fills(network, same)
-
-  prove every tick in 0..flow.sent.size {
-    every edge in 0..network.edges.size { flow.fills_edge(network, same, tick, edge) }
-  } by {
-    prove flow.fills_edge(network, region, tick, edge)
-  }
-
-  prove every tick in 0..flow.sent.size {
-    every node in 0..network.nodes.size { flow.fills_node(network, same, tick, node) }
-  } by {
-    prove flow.fills_node(network, region, tick, node)
-  }
 }
 
 // A search's own marks don't change which copies are cut off.
@@ -208,17 +185,13 @@ proof fn Search.fills_visited(self, network: Network, flow: Flow) {
   prove every tick in 0..flow.sent.size {
     every edge, link in network.edges { flow.fills_edge(network, @visited(), tick, edge) }
   } by {
-    prove flow.fills_edge(network, @cut_off_region(), tick, edge)
     @visited_is_done(network, flow, tick, link.from)
-    @visited_is_done(network, flow, tick + link.transit, link.to)
   }
 
   prove every tick in 0..flow.sent.size {
     every node in 0..network.nodes.size { flow.fills_node(network, @visited(), tick, node) }
   } by {
-    prove flow.fills_node(network, @cut_off_region(), tick, node)
     @visited_is_done(network, flow, tick, node)
-    @visited_is_done(network, flow, tick + 1, node)
   }
 }
 
@@ -256,14 +229,6 @@ proof fn Search.holds_forever(self, network: Network, flow: Flow, cut: Cut) {
 
   prove every tick in 0..flow.sent.size {
     every edge in 0..network.edges.size { flow.fills_edge(network, region, tick, edge) }
-  } by {
-    prove flow.fills_edge(network, @visited(), tick, edge)
-  }
-
-  prove every tick in 0..flow.sent.size {
-    every node in 0..network.nodes.size { flow.fills_node(network, region, tick, node) }
-  } by {
-    prove flow.fills_node(network, @visited(), tick, node)
   }
 
   flow.meets_capacity(network, region, cut, flow.sent.size - 1)

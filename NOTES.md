@@ -11,6 +11,8 @@
 4. No schedule that keeps the limits finishes sooner.
 5. I'm only told that the horizon limit was reached if no schedule finishes within it.
 6. The bottleneck is real: every way out in time passes through it, and it lets through less than the supply.
+7. At no tick could a schedule that keeps the limits have more units out.
+8. Every valid network and horizon limit gets an answer.
 
 ## Other rules
 - Where several schedules are equally quick, any may be returned, but the same network always gives the same one.
@@ -19,3 +21,4 @@
 - Two opposite edges don't share a capacity.
 - Units that have nowhere to wait may be kept moving round a loop that takes time.
 - A bottleneck's `at_most` is the most that could get out if the units left behind took up no room.
+- A bottleneck's lists are in order of edge or node, and then of tick. They leave out edges of capacity 0, but may name a waiting limit of 0.

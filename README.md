@@ -82,19 +82,23 @@ The search adds a copy of the network for each tick, and stops at the finish, at
 
 The last is the slow kind: when units have to wait a long time on their way, the time grows with the square of the ticks.
 
-## What's proved, checked and tested
-**Proved:**
-- In any timetable, the units waiting, traveling and delivered add up to the supply at every tick.
-- No timetable that keeps the limits delivers more than can cross a cut between the supplies and the exits.
+## What's proved and tested
+**Proved** for every network and horizon limit. The claims are at the top of `solve`, and core/rules.stet says what a timetable, its limits and a route are.
+- `solve` ends with an answer, and only fails if the horizon limit is negative. It doesn't panic, unless one call runs 2^63 searches.
+- A schedule exceeds no capacity or waiting limit, and gets everything out. Its counts follow from its departures, and add up to the supply at every tick.
+- No timetable that keeps the limits finishes sooner, or has more units out at any tick. If the horizon limit was reached, none finishes within it.
+- Nothing is sent round a loop that takes no time. Taking such loops out only lowers departures that take no time, and leaves every node with the same units at every tick.
+- A bottleneck's `at_most` is less than the supply, and is exactly the most that could be out by its horizon if the units left behind took up no room. If it `holds_forever`, no later tick has more. A plan has just that many out in the tick before its finish.
+- Every route that takes a held node's supply out by the horizon, or at any time if it `holds_forever`, uses a full edge or node in one of its listed ticks. Those limits and the cleared supplies add up to `at_most`. Each node with a supply is either cleared or held.
 - Exactly the inputs listed above are refused, and a refusal leaves the network as it was.
 
-**Checked on every call.** The search itself isn't proved. `solve` checks its answer, and panics if it's wrong. It's proved that an answer which passes has these properties, in the terms of core/rules.stet:
-- The schedule exceeds no capacity or waiting limit, and gets everything out. Its counts follow from its departures, and add up to the supply at every tick.
-- No schedule finishes sooner. If the horizon limit was reached, none finishes within it.
-- No schedule delivers more than `at_most` by the bottleneck's horizon, or ever if it `holds_forever`.
+**Where the proofs stop.** They suppose that memory and time don't run out, and say nothing about how much of either a call takes. They also rest on core/rules.stet being what you mean, which is tested against a model that doesn't use it.
 
-**Only tested,** mostly against a plain maximum flow on thousands of random networks:
-- The search ends, and its answer passes the check.
-- The arrival curve is the highest possible before the finish too.
-- A bottleneck's lists of edges and nodes block every route, and add up to `at_most`.
-- Nothing is sent round a loop that takes no time.
+**Checked on every call.** `solve` also plays its timetable and measures its cut, and would panic if either were wrong. It's proved that neither is.
+
+**Only tested,** mostly against a plain maximum flow on thousands of random networks of up to about 50 nodes:
+- The search stops early when more ticks can't help, and then says `holds_forever`. The proof would let it run on to the horizon limit.
+- The bottleneck is the one nearest the exits, its lists are in order, and its runs of ticks are as long as they can be.
+- A plan's own schedule fills the edges and nodes that its bottleneck calls full.
+- The same network always gives the same answer.
+- Large networks are practical. test/large.stet solves one of 10,000 nodes and one of 833,000 ticks, but no test holds `solve` to the times above.

@@ -1,6 +1,7 @@
 // Holds `solve` to the README's promise that memory grows with (nodes + edges) × ticks.
 
 import quickest { Network, solve }
+import random
 import tasks
 
 // Returns the finish, and fails if the search needs more than 500 bytes for each copy of a node or
@@ -23,4 +24,30 @@ test "a slow trickle into a crowded lobby fits in memory" {
   _ = network.add_edge(office, lobby, transit: 1, capacity: 1)
   _ = network.add_edge(lobby, street, transit: 1, capacity: 2000)
   expect finish_within_memory(network, 2001) == 2001
+}
+
+// Rooms trickle into a corridor, which may be long, and may have crowds of its own. So one tick can
+// need many paths, each of which goes a long way through the network or back in time.
+fn funnel(edit rng: random.Rng, size: Int, ticks: Int) -> Network {
+  var network = Network.new(), last = network.add_exit()
+  width = size * ticks
+  for _ in 0..size {
+    crowd = if rng.below(2 * size) == 0 { width * rng.below(ticks) } else { 0 }
+    node = network.add_node(crowd, if rng.below(2) == 0 { crowd + width } else { none })
+    _ = network.add_edge(node, last, transit: Int(rng.below(size) == 0), capacity: width)
+    last = node
+  }
+
+  for _ in 0..size {
+    room = network.add_node(supply: 1 + rng.below(ticks))
+    _ = network.add_edge(room, 1 + rng.below(size), rng.below(2), 1 + rng.below(2))
+  }
+
+  network
+}
+
+test "funnels fit in memory, from small and slow to large and quick" {
+  (size, ticks) = each((1, 2000), (3, 700), (30, 70), (300, 7), (1000, 2))
+  var rng = random.new(u64(each(0..6)))
+  _ = finish_within_memory(funnel(edit rng, size, ticks), ticks)
 }

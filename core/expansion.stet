@@ -15,8 +15,9 @@ part expansion_proof
 pub type Expansion {
   pub readonly flow: Flow,
   search: Search,
-  // The paths that delivered something in the last tick.
+  // Paths that delivered something in the last tick, and how many more moves there's room to keep.
   paths: List<List<Move>> = [],
+  spare_moves: i128 = 0,
 }
 
 // The flow is valid, and the search has found that no more can be delivered by tick `last`.
@@ -122,6 +123,8 @@ fn Expansion.repeat_paths(edit self, network: Network) {
   claim @is_growing(network) and are_paths(network, @flow, last + 1, @paths)
   claim @flow.sent.size == old @flow.sent.size and identical(@search, old @search)
 
+  // One tick's paths can be far larger than the flow, so they get a move for each of its numbers.
+  @spare_moves = i128(network.nodes.size + network.edges.size) * @flow.sent.size
   earlier = replace(edit @paths, [])
   for path in earlier {
     invariant are_paths(network, @flow, last, earlier)
@@ -156,7 +159,7 @@ fn a_tick_later(network: ProofOnly<Network>, flow: ProofOnly<Flow>, path: [Move]
   later
 }
 
-// Sends as many units as fit along a path, and remembers it if any did.
+// Sends as many units as fit along a path, and remembers it if any did and there's room.
 fn Expansion.send_along(edit self, network: Network, take path: List<Move>) {
   proved require @is_growing(network), are_paths(network, @flow, @flow.horizon(), @paths)
   proved require @flow.is_path(network, @flow.horizon(), path)
@@ -170,7 +173,12 @@ fn Expansion.send_along(edit self, network: Network, take path: List<Move>) {
 
   claim every node, units in @flow.reserve { 0 <= units <= (old @flow.reserve)[node] }
 
-  if @flow.send_along(network, path) { @paths.push(path) }
+  has_sent = @flow.send_along(network, path)
+  if has_sent and path.size <= @spare_moves {
+    @spare_moves -= path.size
+    @paths.push(path)
+  }
+
   proof stays_best(network, old @flow, @flow, @flow.horizon() - 1)
   proof paths_stay_paths(network, old @flow, @flow, @flow.horizon(), @paths)
 }

@@ -208,3 +208,10 @@ test "a node with no waiting limit can hold the largest supply" {
   found = obstacle_in(network, 4)
   expect found.at_most == 3 and found.full_edges == [full_edge(1, 0, 2)]
 }
+
+test "a gate that nobody can get to isn't blamed" {
+  var network = station(3)
+  gate = network.add_node(waiting_limit: 0)
+  _ = network.add_edge(gate, 1, transit: 1, capacity: 1)
+  expect obstacle_in(network, 100).full_nodes.map(full => full.node) == [0, 1]
+}

@@ -84,17 +84,41 @@ fn check_bottleneck(network: Network, found: Bottleneck) {
   }
 }
 
+// A waiting limit of 0 can be in the way, but a closed edge or an empty supply isn't worth naming.
+fn is_on_routes(arc: Arc) -> Bool { arc.capacity > 0 or arc.limit is :node(_) }
+
+fn reached_from(start: Int, steps: [(Int, Int)]) -> Set<Int> {
+  var next = Map<Int, List<Int>>(), reached = Set.of([start]), pending: List<Int> = [start]
+  for (from, to) in steps { next.get_or_insert(from, []).push(to) }
+
+  while pending.pop() is some(from) {
+    for to in next.get_or_insert(from, []) {
+      if reached.has(to) { continue }
+      reached.add(to)
+      pending.push(to)
+    }
+  }
+
+  reached
+}
+
+// Nothing is listed needlessly: each limit, in each of its ticks, is all that blocks some route.
+fn check_all_are_needed(found: Bottleneck, arcs: [Arc]) {
+  open = arcs.filter(arc => is_on_routes(arc) and not is_listed(found, arc))
+  before = reached_from(source, open.map(arc => (arc.from, arc.to)))
+  after = reached_from(sink, open.map(arc => (arc.to, arc.from)))
+  for arc in arcs {
+    if is_listed(found, arc) { expect before.has(arc.from) and after.has(arc.to) }
+  }
+}
+
 // The arcs of the minimum cut that's nearest the exits, found by running the flow backward.
 fn nearest_cut(network: Network, horizon: Int) -> List<Arc> {
   arcs = arcs_until(network, horizon)
   ends = arcs.map(arc => (arc.to, arc.from))
   copies = graph.Network.from_edges(copy_of(network, 0, horizon + 1), ends) else panic("a bad arc")
   is_past = copies.max_flow(sink, source, arcs.map(arc => u32(arc.capacity))).is_source_side
-
-  // A waiting limit of 0 is in the way, but a closed edge or an empty supply isn't worth naming.
-  arcs.filter(
-    arc => is_past[arc.to] and not is_past[arc.from] and (arc.capacity > 0 or arc.limit is :node(_))
-  )
+  arcs.filter(arc => is_past[arc.to] and not is_past[arc.from] and is_on_routes(arc))
 }
 
 // The unbroken runs of ticks in which these arcs have this limit, in order.
@@ -109,7 +133,10 @@ fn runs_of(arcs: [Arc], limit: Limit) -> List<Ticks> {
 fn check_lists(network: Network, found: Bottleneck) {
   // One that holds forever has to count the slowest route as leading to an exit.
   extra_ticks = if found.holds_forever { network.edges.sum(link => link.transit) + 1 } else { 0 }
-  arcs = nearest_cut(network, found.horizon + extra_ticks)
+  horizon = found.horizon + extra_ticks
+  check_all_are_needed(found, arcs_until(network, horizon))
+
+  arcs = nearest_cut(network, horizon)
   var full_edges = List<FullEdge>(), full_nodes = List<FullNode>()
   var cleared_nodes = List<Size>(), held_nodes = List<Size>()
   for edge in 0..network.edges.size {

@@ -14,6 +14,7 @@ import ./core/network as networks
 import ./core/rules { Attempt, total_delivered }
 import ./core/schedule as schedules
 import ./core/search { out_of_search_numbers }
+import ./core/trim { trim_allows_no_more, trimmed }
 
 pub type Network = networks.Network
 pub type Node = networks.Node
@@ -205,12 +206,15 @@ fn obstacle(network: Network, flow: ProofOnly<Flow>, cut: Cut, horizon: Int) -> 
 fn explained(network: Network, cut: Cut, horizon: Int, best: ProofOnly<Attempt>) -> Bottleneck {
   spec most = best.delivered(network, horizon)
 
-  proved require best.is_legal(network, horizon),
+  proved require horizon >= 0,
+    best.is_legal(network, horizon),
     cut.allows(network, horizon, most),
     most < network.total_supply
   claim never panics
   claim terminates
   claim is_exact(network, result, horizon) and result.at_most == most
 
-  bottlenecks.explain(network, cut, horizon) else panic("the search's cut rules out finishing")
+  trim = trimmed(network, cut)
+  proof trim_allows_no_more(network, cut, trim, horizon, most)
+  bottlenecks.explain(network, trim, horizon) else panic("the search's cut rules out finishing")
 }

@@ -112,13 +112,16 @@ fn check_all_are_needed(found: Bottleneck, arcs: [Arc]) {
   }
 }
 
-// The arcs of the minimum cut that's nearest the exits, found by running the flow backward.
+// The arcs of the minimum cut that's nearest the exits, found by running the flow backward. Only
+// those that a held unit can get to count.
 fn nearest_cut(network: Network, horizon: Int) -> List<Arc> {
   arcs = arcs_until(network, horizon)
   ends = arcs.map(arc => (arc.to, arc.from))
   copies = graph.Network.from_edges(copy_of(network, 0, horizon + 1), ends) else panic("a bad arc")
   is_past = copies.max_flow(sink, source, arcs.map(arc => u32(arc.capacity))).is_source_side
-  arcs.filter(arc => is_past[arc.to] and not is_past[arc.from] and is_on_routes(arc))
+  behind = arcs.filter(arc => is_on_routes(arc) and not is_past[arc.to])
+  reached = reached_from(source, behind.map(arc => (arc.from, arc.to)))
+  arcs.filter(arc => is_on_routes(arc) and is_past[arc.to] and reached.has(arc.from))
 }
 
 // The unbroken runs of ticks in which these arcs have this limit, in order.

@@ -113,9 +113,7 @@ pub fn Flow.new(network: Network) -> Flow {
   claim result.is_valid(network) and result.sent.is_empty()
 
   var reserve = List<Int>(), overflow = List<Int>()
-  for node, place in network.nodes {
-    invariant reserve.size == node and overflow.size == node
-
+  for place in network.nodes {
     staying = min(place.supply, place.waiting_limit else place.supply)
     reserve.push(staying)
     overflow.push(place.supply - staying)

@@ -126,6 +126,7 @@ fn Walk.explore(edit self, network: Network, edit row: List<Int>, root: Size) {
 
   @node = root
   loop {
+    // No edge is dropped while it's still on a loop.
     invariant @is_valid(network, row) and @has_every_loop(network, row)
     invariant @origin(network) == root
     invariant is_trimmed(network, old row, row) and has_same_effect(network, old row, row)
@@ -215,6 +216,8 @@ fn Walk.drain(edit self, network: Network, edit row: List<Int>, start: Size) {
     invariant if @trail.size == start { @node == home }
     invariant is_trimmed(network, old row, row)
       and row.sum() <= old row.sum() - (size - @trail.size)
+
+    // Only the trail's end and the loop's start are out of balance, until they meet.
     invariant every node in 0..network.nodes.size {
       net_into(network, row, node)
         == net_into(network, old row, node)
@@ -222,6 +225,7 @@ fn Walk.drain(edit self, network: Network, edit row: List<Int>, start: Size) {
           - (if node == home { amount } else { 0 })
     }
 
+    // Each edge that leaves the trail will be tried again.
     invariant every edge in 0..network.edges.size {
       if (old self).holds(network, edge) { @holds(network, edge) }
     }

@@ -99,14 +99,7 @@ proof fn Flow.attempt_adds_up(self, network: Network, tick: Int) {
       + rules.total_traveling(network, @sent, tick)
     == network.total_supply - @undelivered
 
-  nodes = range_list(0, network.nodes.size)
   units_add_up(network, @sent, tick)
-  prove nodes.sum(node => @attempt().left_at(node)) == @undelivered by {
-    prove nodes.sum(node => @reserve[node]) == @reserve.sum()
-  }
-
-  prove nodes.sum(node => units_at(network, @sent, tick, node))
-    == rules.total_waiting(network, @sent, tick) + total_delivered(network, @sent, tick)
 }
 
 // From the horizon on, every unit that has a path has been delivered.
@@ -194,12 +187,6 @@ pub proof fn Flow.meets_capacity(self, network: Network, region: Region, cut: Cu
   require @is_valid(network), @is_stopped_by(network, region, last), region.is_past_of(network, cut)
   claim cut.allows(network, last, total_delivered(network, @sent, last))
 
-  prove every tick in 0..=last {
-    every node, place in network.nodes {
-      if place.is_exit { is_past(cut, tick, node) }
-    }
-  }
-
   prove every tick in 0..=last { is_filled(network, cut, @attempt(), tick) } by {
     @fills_tick(network, region, cut, last, tick)
   }
@@ -212,11 +199,6 @@ pub proof fn Flow.meets_capacity(self, network: Network, region: Region, cut: Cu
       if passes_at(cut, tick, node) { place.waiting_limit is not none }
     }
   }
-}
-
-proof fn past_is_region(network: Network, region: Region, cut: Cut, tick: Int, node: Int) {
-  require region.is_past_of(network, cut), 0 <= node < network.nodes.size
-  claim is_past(cut, tick, node) == region.has((tick, node))
 }
 
 proof fn Flow.fills_tick(self, network: Network, region: Region, cut: Cut, last: Int, tick: Int) {
@@ -255,8 +237,6 @@ proof fn Flow.no_room_after(
     @no_room_after(network, region, cut, last, tick - 1)
     prove every edge, link in network.edges { room_on(network, cut, tick, edge) == 0 }
 
-    prove every node in 0..network.nodes.size { room_at(network, cut, tick, node) == 0 } by {
-      past_is_region(network, region, cut, tick, node)
-    }
+    prove every node in 0..network.nodes.size { room_at(network, cut, tick, node) == 0 }
   }
 }

@@ -67,9 +67,7 @@ pub proof fn trim_allows_no_more(network: Network, cut: Cut, trim: Cut, horizon:
   require cut.allows(network, horizon, most), is_trim_of(network, cut, trim)
   claim trim.allows(network, horizon, room_of(network, trim)) and room_of(network, trim) <= most
 
-  prove every tick in 0..cut.rows.size { waits_are_limited(network, trim, tick) } by {
-    prove waits_are_limited(network, cut, tick)
-  }
+  prove every tick in 0..cut.rows.size { waits_are_limited(network, trim, tick) }
 
   no_more_room_in(network, cut, trim, cut.rows.size - 1)
   no_more_room_until(network, cut, trim, cut.rows.size - 1)

@@ -2,6 +2,7 @@
 // arithmetic.
 
 import quickest { FullEdge, Network, Ticks, solve }
+import tasks
 
 // A hundred rows of a hundred full rooms. Together they can feed the one door faster than it lets
 // units out.
@@ -48,6 +49,9 @@ fn check(name: Str, network: Network) {
 }
 
 fn main() {
-  check("the district", district())
-  check("the long queue", long_queue())
+  // Each takes under a second. If the searches weren't guided, the district would take over a
+  // minute.
+  limits = tasks.Limits { cpu: :total(20s) }
+  tasks.isolated(limits, () => check("the district", district()))
+  tasks.isolated(limits, () => check("the long queue", long_queue()))
 }

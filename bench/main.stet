@@ -57,6 +57,31 @@ fn pipeline(stages: Int, burst: Int) -> Network {
   network
 }
 
+// A large room and a small one share a hall, whose door is no wider than the large room's own.
+fn shared_hall(ticks: Int) -> Network {
+  var network = Network.new()
+  large = network.add_node(supply: 9 * ticks)
+  small = network.add_node(supply: ticks)
+  hall = network.add_node()
+  street = network.add_exit()
+  _ = network.add_edge(large, hall, transit: 1, capacity: 10)
+  _ = network.add_edge(small, hall, transit: 1, capacity: 1)
+  _ = network.add_edge(hall, street, transit: 1, capacity: 10)
+  network
+}
+
+// Each room has one unit, and its own edge to the only exit.
+fn star(rooms: Int) -> Network {
+  var network = Network.new()
+  street = network.add_exit()
+  for _ in 0..rooms {
+    room = network.add_node(supply: 1)
+    _ = network.add_edge(room, street, transit: 1, capacity: 1)
+  }
+
+  network
+}
+
 fn time(name: Str, network: Network) {
   if Env.args() is [only] and only != name { return }
   start = Clock.monotonic()
@@ -73,4 +98,6 @@ fn main() {
   time("tangle", tangle(size: 2000, backlog: 100))
   time("long queue", floor(side: 2, spacing: 4, crowd: 5_000_000, exit_count: 1))
   time("pipeline", pipeline(stages: 10, burst: 100_000))
+  time("shared hall", shared_hall(ticks: 20_000))
+  time("star", star(rooms: 20_000))
 }

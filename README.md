@@ -57,7 +57,7 @@ demo/main.stet clears a theater and prints its whole schedule. Build it with `st
 | `traveling[tick]` | The units that are on edges when the tick ends. |
 | `delivered[tick]` | The arrival curve: all that are out so far. It's as high as it can be at every tick. |
 
-A schedule doesn't minimize the distance traveled, so a unit with time to spare may take a longer route than it needs.
+A schedule doesn't minimize the distance traveled, so a unit with time to spare may take a longer route than it needs, or go round a loop where it could have waited.
 
 | Bottleneck | |
 |-|-|
@@ -70,17 +70,19 @@ A schedule doesn't minimize the distance traveled, so a unit with time to spare 
 Where several bottlenecks are equally tight, you get the one nearest the exits, so widening it may only reveal the next.
 
 ## Speed
-The search adds a copy of the network for each tick, and stops at the finish, at the horizon limit, or once it finds that more ticks can't help. Memory grows with (nodes + edges) × ticks, so use the horizon limit to bound it. These rough times are from bench/main.stet, which peaks at about 460 MB.
+The search adds a copy of the network for each tick, and stops at the finish, at the horizon limit, or once it finds that more ticks can't help. Memory grows with (nodes + edges) × ticks, so use the horizon limit to bound it. Ticks in which units only travel count too. These rough times are from bench/main.stet, which peaks at about 460 MB.
 
 | Network | Nodes | Edges | Ticks | Time |
 |-|-:|-:|-:|-:|
-| A full floor | 904 | 3,484 | 735 | 0.2 s |
-| A few crowded halls on that floor | 904 | 3,484 | 771 | 5 s |
-| A district | 10,012 | 39,612 | 959 | 7 s |
-| A long queue | 5 | 9 | 833,339 | 0.5 s |
-| A burst held in a line of buffers | 12 | 11 | 10,010 | 19 s |
+| A full floor | 904 | 3,484 | 735 | 0.1 s |
+| A few crowded halls on that floor | 904 | 3,484 | 771 | 3 s |
+| A district | 10,012 | 39,612 | 959 | 4 s |
+| A long queue | 5 | 9 | 833,339 | 0.4 s |
+| A burst held in a line of buffers | 12 | 11 | 10,010 | 14 s |
+| Two rooms that share a hall | 4 | 3 | 20,001 | 8 s |
+| Many rooms around one exit | 20,001 | 20,000 | 1 | 2 s |
 
-The last is the slow kind: when units have to wait a long time on their way, the time grows with the square of the ticks.
+The last three are the slow kinds. When units wait a long time on their way, the time grows with the square of the ticks. That can happen wherever two supplies share a route, even with no waiting limits. It can also grow with the square of the edges that meet at one node.
 
 ## What's proved and tested
 **Proved** for every network and horizon limit. The claims are at the top of `solve`, and core/rules.stet says what a timetable, its limits and a route are.
@@ -99,6 +101,9 @@ The last is the slow kind: when units have to wait a long time on their way, the
 **Only tested,** mostly against a plain maximum flow on thousands of random networks of up to about 50 nodes:
 - The search stops early when more ticks can't help, and then says `holds_forever`. The proof would let it run on to the horizon limit.
 - The bottleneck is the one nearest the exits, its lists are in order, and its runs of ticks are as long as they can be.
+- A bottleneck lists nothing needless: each limit, in each of its ticks, is the only listed one on some route. The proof would let it list any waiting limit of 0.
 - A plan's own schedule fills the edges and nodes that its bottleneck calls full.
 - The same network always gives the same answer.
-- Large networks are practical. test/large.stet solves one of 10,000 nodes and one of 833,000 ticks, but no test holds `solve` to the times above.
+- A refusal gives the right case of `InvalidInput`.
+- Memory grows with (nodes + edges) × ticks. tests/memory.tests allows 500 bytes for each, and a megabyte besides.
+- Large networks are practical. test/large.stet solves one of 10,000 nodes and one of 833,000 ticks, within 20 s each. No test holds `solve` to the times above.

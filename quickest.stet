@@ -34,7 +34,8 @@ pub type Outcome = finished(Plan) | horizon_reached(Bottleneck)
 // Returns a plan that gets every unit to an exit as early as possible, or else the bottleneck that
 // rules out doing so by tick `horizon_limit`. It only fails if that limit is negative.
 //
-// Time and memory grow with the size of the network times the ticks that it has to try.
+// Memory grows with the size of the network times the ticks that it has to try. Time can grow much
+// faster, as README.md shows.
 pub fn solve(network: Network, horizon_limit: Int) -> Outcome fails InvalidInput {
   claim fails == (horizon_limit < 0)
   claim terminates

@@ -1,10 +1,7 @@
 # Notes
 
 ## Open questions
-- May a node start with more than its waiting limit? Here it may. The limit counts the node's own supply too, so the excess has to leave at tick 0, and if it can't, no schedule finishes. The other reading, in which a supply is exempt until it first moves, would let a limit be exceeded.
-- Should a result that reaches the horizon limit have a partial schedule? Here it has only the bottleneck, since the units that are left over may have nowhere that they're allowed to wait.
-- Should a schedule also keep movement to a minimum? Here it doesn't, so units that queue at a door may be sent into a side room and back, though they could have waited. Avoiding that takes a least-cost flow, which would be slower and give the same finish and arrival curve.
-- Do long queues have to be quick? Here, two rooms that share a hall take 8 s for 20,000 ticks, and 31 s for 40,000. Longer ticks avoid it. The alternative is a new search that treats a long wait as one step, with new proofs.
+None.
 
 ## Rules that must always hold
 1. No unit is lost or made up: at every tick, those waiting, traveling and delivered add up to the supply.
@@ -14,10 +11,20 @@
 5. I'm only told that the horizon limit was reached if no schedule finishes within it.
 6. The bottleneck is real: every way out in time passes through it, it lets through less than the supply, and all that it lists is in the way.
 7. At no tick could a schedule that keeps the limits have more units out.
-8. Every valid network and horizon limit gets an answer, in memory that grows only with (nodes + edges) × ticks.
+8. Every valid network and horizon limit gets an answer, in memory that grows only with (nodes + edges) × ticks, apart from any groups and routes.
+9. Asking for directions never gets anyone out later or exceeds a limit, and no schedule with that arrival curve has less travel.
+10. Every unit is in exactly one group, whose steps really lead from its node to an exit. Together the groups make exactly the schedule's departures, and the routes add up to the groups.
+11. Nobody jumps a queue.
 
 ## Other rules
-- Where several schedules are equally quick, any may be returned, but the same network always gives the same one.
+- A waiting limit counts the node's own supply. The excess has to leave at tick 0, and if it can't, no schedule finishes.
+- A result that reaches the horizon limit has no partial schedule, and no directions.
+- `solve` may return any of the quickest schedules, even one with needless travel. Only `give_directions` keeps travel to a minimum, and then crossings. With either call, any remaining tie may go either way, but the same network always gives the same answer.
+- `give_directions` has the same refusals, finish, arrival curve and bottleneck as `solve`.
+- In directions, every node is first come, first served. Its own supply was there before all others, and a unit that comes back joins the queue anew. Units that got there in the same tick may leave in any order.
+- No two groups have the same steps. They're in order of starting node, then of the tick at which they're out, then of their steps, by edge and then tick.
+- There's one route for each list of edges that a group follows. Routes are in order of starting node, then most units first, then of their edges.
+- Directions for a stadium of 64 sections of 900 take a minute at most. Long queues needn't be quicker than they are.
 - Parallel edges, edges from a node to itself, edges of capacity 0 and edges out of an exit are all accepted. The last two are never used.
 - A supply with no route to an exit isn't an input error. It gives the result that the horizon limit was reached.
 - Two opposite edges don't share a capacity.

@@ -1,10 +1,11 @@
 // Finds the quickest way to empty a network whose edges have travel times and per-tick capacities.
 //
-// Build a Network, and pass it to `solve`.
+// Build a Network, and pass it to `solve` or `give_directions`.
 
 pub module
 
 import ./core/bottleneck as bottlenecks
+import ./core/cheapest { cheapest_timetable }
 import ./core/conservation { none_delivers_more_than_supply }
 import ./core/cut { Cut }
 import ./core/expansion { Expansion }
@@ -30,6 +31,11 @@ pub type Ticks = bottlenecks.Ticks
 pub data Plan { schedule: Schedule, bottleneck: Bottleneck? }
 
 pub type Outcome = finished(Plan) | horizon_reached(Bottleneck)
+
+// A plan whose schedule has no needless travel.
+pub data Directions { schedule: Schedule, bottleneck: Bottleneck? }
+
+pub type DirectionsOutcome = finished(Directions) | horizon_reached(Bottleneck)
 
 // Returns a plan that gets every unit to an exit as early as possible, or else the bottleneck that
 // rules out doing so by tick `horizon_limit`. It only fails if that limit is negative.
@@ -130,6 +136,20 @@ pub fn solve(network: Network, horizon_limit: Int) -> Outcome fails InvalidInput
       cut = expansion.cut(network, proof_only(horizon))
       return :horizon_reached(obstacle(network, proof_only(expansion.flow), cut, horizon))
     }
+  }
+}
+
+// Has the same refusals, finish, arrival curve and bottleneck as `solve`, but of the schedules with
+// that curve, it gives one with the least travel, and then the fewest crossings. It takes longer.
+pub fn give_directions(network: Network, horizon_limit: Int) -> DirectionsOutcome
+    fails InvalidInput {
+  match solve(network, horizon_limit) {
+    :finished(plan) => {
+      timetable = cheapest_timetable(network, plan.schedule.delivered)
+      schedule = schedules.play(network, timetable) else panic("the search keeps every limit")
+      :finished(Directions { schedule, bottleneck: plan.bottleneck })
+    }
+    :horizon_reached(found) => :horizon_reached(found)
   }
 }
 

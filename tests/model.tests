@@ -5,15 +5,17 @@ import graph
 import quickest { Bottleneck, FullEdge, FullNode, Network, Schedule, Ticks, solve }
 import random
 
-type Limit = supply(Size) | edge(Size) | node(Size) | unlimited
-type Arc { from: Int, to: Int, capacity: Int, limit: Limit, tick: Int }
+pub type Limit = supply(Size) | edge(Size) | node(Size) | unlimited
+pub data Arc { from: Int, to: Int, capacity: Int, limit: Limit, tick: Int }
 
-const source = 0
-const sink = 1
+pub const source = 0
+pub const sink = 1
 
-fn copy_of(network: Network, node: Int, tick: Int) -> Int { 2 + tick * network.nodes.size + node }
+pub fn copy_of(network: Network, node: Int, tick: Int) -> Int {
+  2 + tick * network.nodes.size + node
+}
 
-fn arcs_until(network: Network, horizon: Int) -> List<Arc> {
+pub fn arcs_until(network: Network, horizon: Int) -> List<Arc> {
   plenty = network.total_supply + 1
   var arcs = List<Arc>()
   for tick in 0..=horizon {
@@ -160,7 +162,7 @@ fn check_lists(network: Network, found: Bottleneck) {
 }
 
 // What a plan's bottleneck calls full is full in that plan's own schedule.
-fn check_fullness(network: Network, schedule: Schedule, found: Bottleneck) {
+pub fn check_fullness(network: Network, schedule: Schedule, found: Bottleneck) {
   for full in found.full_edges {
     for tick in full.ticks.first..=full.ticks.last {
       expect schedule.departures[tick][full.edge] == network.edges[full.edge].capacity
@@ -175,7 +177,7 @@ fn check_fullness(network: Network, schedule: Schedule, found: Bottleneck) {
 }
 
 // Counts each tick afresh from the departures.
-fn check_schedule(network: Network, schedule: Schedule) {
+pub fn check_schedule(network: Network, schedule: Schedule) {
   for tick in 0..=schedule.finish {
     var units = network.nodes.map(node => node.supply), traveling = 0, delivered = 0
     for edge, link in network.edges {
@@ -218,7 +220,7 @@ fn check(network: Network, horizon_limit: Int) {
 }
 
 // It may have loops, parallel edges, closed edges, edges out of exits and overfull nodes.
-fn random_network(edit rng: random.Rng) -> Network {
+pub fn random_network(edit rng: random.Rng) -> Network {
   var network = Network.new()
   for _ in 0..1 + rng.below(8) {
     supply = if rng.below(2) == 0 { rng.below(12) } else { 0 }
@@ -329,7 +331,7 @@ test "larger networks, over many ticks, agree with the plain version" {
 }
 
 // Most nodes have a way out, and little room to wait, so paths have to reroute earlier units.
-fn crowded_network(edit rng: random.Rng) -> Network {
+pub fn crowded_network(edit rng: random.Rng) -> Network {
   var network = Network.new()
   for _ in 0..1 + rng.below(3) { _ = network.add_exit() }
   for _ in 0..20 + rng.below(30) {

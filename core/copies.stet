@@ -1,0 +1,105 @@
+// A copy of each node for each tick, and the units that are sent between those copies.
+//
+// An arrival curve doesn't say which exit a unit takes, so all the exits are one extra node, the
+// outside. Copies are numbered tick by tick, so one list of arcs serves all the copies of a node.
+
+import ./cost { Cost }
+import ./links { can_be_used }
+import ./network { Network }
+
+// A way to send units from a copy: along an edge, by waiting, or by taking one of those back.
+pub data Arc {
+  // How far on the copy that it leads to is numbered.
+  shift: Int,
+  // Where its units are counted, from the start of its tick's row of `sent`.
+  column: Int,
+  capacity: Int,
+  cost: Cost,
+  is_undo: Bool,
+}
+
+pub type Copies {
+  pub readonly count: Size,
+  arcs: List<List<Arc>>,
+  // Each tick has a row, with the units on each edge and then those that wait at each node.
+  sent: List<Int>,
+  row_size: Size,
+}
+
+pub fn Copies.new(network: Network, ticks: Size) -> Copies {
+  width = network.nodes.size + 1
+  row_size = network.edges.size + network.nodes.size
+  var copies = Copies {
+    count: ticks * width,
+    arcs: List.filled(width, List<Arc>()),
+    sent: List.filled(ticks * row_size, 0),
+    row_size,
+  }
+
+  for edge, link in network.edges {
+    if not can_be_used(network, link) or link.transit >= ticks { continue }
+    to = if network.nodes[link.to].is_exit { network.nodes.size } else { link.to }
+    cost = Cost { travel: link.transit, crossings: 1 }
+    copies.connect(link.from, to, link.transit, edge, link.capacity, cost)
+  }
+
+  for node, place in network.nodes {
+    if place.is_exit { continue }
+    limit = place.waiting_limit else network.total_supply
+    copies.connect(node, node, ticks: 1, network.edges.size + node, limit, Cost {})
+  }
+
+  copies
+}
+
+// Adds an arc, and the one that takes it back.
+fn Copies.connect(
+  edit self,
+  from: Size,
+  to: Size,
+  ticks: Int,
+  column: Size,
+  capacity: Int,
+  cost: Cost,
+) {
+  shift = ticks * @arcs.size + to - from
+  @arcs[from].push(Arc { shift, column, capacity, cost, is_undo: false })
+  @arcs[to].push(Arc {
+    shift: -shift,
+    column: column - ticks * @row_size,
+    capacity,
+    cost: Cost {}.minus(cost),
+    is_undo: true,
+  })
+}
+
+pub fn Copies.of_node(self, tick: Size, node: Size) -> Size { tick * @arcs.size + node }
+
+pub fn Copies.of_outside(self, tick: Size) -> Size { @of_node(tick, @arcs.size - 1) }
+
+pub fn Copies.arcs_from(self, here: Size) -> [Arc] { @arcs[here % @arcs.size] }
+
+// The copy that an arc leads to, unless that's before the first tick or after the last.
+pub fn Copies.end_of(self, here: Size, arc: Arc) -> Size? {
+  there = here + arc.shift
+  if 0 <= there < @count { there } else { none }
+}
+
+// How many more units can go along an arc.
+pub fn Copies.room(self, here: Size, arc: Arc) -> Int {
+  units = @sent[@slot(here, arc)]
+  if arc.is_undo { units } else { arc.capacity - units }
+}
+
+// How many more units can come the other way.
+pub fn Copies.room_back(self, here: Size, arc: Arc) -> Int { arc.capacity - @room(here, arc) }
+
+pub fn Copies.send(edit self, here: Size, arc: Arc, units: Int) {
+  @sent[@slot(here, arc)] += if arc.is_undo { -units } else { units }
+}
+
+fn Copies.slot(self, here: Size, arc: Arc) -> Int { here / @arcs.size * @row_size + arc.column }
+
+pub fn Copies.timetable(self, network: Network) -> List<List<Int>> {
+  List.filled_by(@count / @arcs.size, tick => copy @sent[tick * @row_size..][..network.edges.size])
+}

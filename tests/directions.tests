@@ -1,0 +1,104 @@
+// Directions for small networks, whose answers were worked out by hand.
+
+import quickest { FullEdge, Network, Ticks, give_directions }
+import ./venues { directions_for, travel_and_crossings, venue }
+
+test "nobody is sent to the side room and back" {
+  network = venue(
+    [(3, none), (5, none), (0, none)],
+    [(0, 1, 1, 1), (1, 2, 1, 1), (2, 1, 1, 1), (1, 3, 1, 2)],
+  )
+  found = directions_for(network)
+  expect found.schedule.delivered == [0, 2, 4, 6, 8]
+  expect travel_and_crossings(network, found.schedule) == (11, 11)
+  expect found.schedule.departures.all(row => row[1] == 0 and row[2] == 0)
+}
+
+// Both rooms have to empty at once, and the second is nearer the hall.
+fn two_rooms_and_a_hall() -> Network {
+  venue([(2, 0), (2, 0), (0, none)], [(0, 2, 2, 2), (1, 2, 1, 2), (2, 3, 1, 1)])
+}
+
+test "the arrival curve comes before travel" {
+  network = venue([(3, none), (1, none)], [(0, 2, 1, 1), (0, 2, 2, 1), (1, 2, 5, 1)])
+  found = directions_for(network)
+  expect found.schedule.delivered == [0, 1, 3, 3, 3, 4]
+  expect travel_and_crossings(network, found.schedule) == (9, 4)
+}
+
+test "a unit that can't wait takes a detour" {
+  network = venue([(2, 0), (0, none)], [(0, 1, 1, 1), (1, 0, 1, 1), (0, 2, 1, 1)])
+  found = directions_for(network)
+  expect found.schedule.departures == [[1, 0, 1], [0, 1, 0], [0, 0, 1], [0, 0, 0]]
+}
+
+test "where travel is the same, there are as few crossings as can be" {
+  network = venue([(3, none), (0, none)], [(0, 1, 0, 5), (1, 2, 2, 5), (0, 2, 2, 2)])
+  found = directions_for(network)
+  expect found.schedule.finish == 2
+  expect travel_and_crossings(network, found.schedule) == (6, 4)
+}
+
+test "less travel is worth any number of crossings" {
+  // The hall is busy with its own crowd, so the room's unit has time to take either way there.
+  var rooms: List<(Int, Int?)> = [(5, none), (1, none)]
+  var edges: List<(Int, Int, Int, Int)> = [(0, 52, 1, 1), (1, 0, 1, 1), (51, 0, 0, 1)]
+  for node in 2..52 {
+    rooms.push((0, none))
+    edges.push((node - 1, node, 0, 1))
+  }
+
+  network = venue(rooms, edges)
+  expect travel_and_crossings(network, directions_for(network).schedule) == (6, 57)
+}
+
+test "the largest supply gets directions, though its travel is more than an Int holds" {
+  most = Int.max_value()
+  found = directions_for(venue([(most, none)], [(0, 1, 3, most)]))
+  expect found.schedule.departures == [[most], [0], [0], [0]]
+}
+
+test "an edge of the longest transit is passed over" {
+  most = Int.max_value()
+  network = venue([(2, most)], [(0, 1, most, most), (0, 0, most, most), (0, 1, 1, 1)])
+  expect directions_for(network, most).schedule.departures == [[0, 0, 1], [0, 0, 1], [0, 0, 0]]
+}
+
+test "there are no directions if the horizon limit is reached, or is negative" {
+  :horizon_reached(found) = give_directions(two_rooms_and_a_hall(), 4) else panic("it finished")
+  expect found.at_most == 3
+  expect found.full_edges == [FullEdge { edge: 2, ticks: Ticks { first: 1, last: 3 } }]
+  expect give_directions(two_rooms_and_a_hall(), -1) fails :negative_horizon_limit(-1)
+}
+
+test "a network with no supply needs no directions" {
+  found =
+    directions_for(if each(true, false) { Network.new() } else { venue([(0, 0)], [(0, 1, 1, 1)]) })
+  expect found.schedule.finish == 0 and found.bottleneck is none
+}
+
+// A ring of concourse nodes, each with its own section. Every eighth has a gate to the exit.
+fn stadium(sections: Int, crowd: Int) -> Network {
+  var network = Network.new()
+  for _ in 0..sections { _ = network.add_node(waiting_limit: 200) }
+  street = network.add_exit()
+  for concourse in 0..sections {
+    next = (concourse + 1) % sections
+    _ = network.add_edge(concourse, next, transit: 15, capacity: 6)
+    _ = network.add_edge(next, concourse, transit: 15, capacity: 6)
+    section = network.add_node(supply: crowd)
+    _ = network.add_edge(section, concourse, transit: 20, capacity: 2)
+    if concourse % 8 == 0 {
+      _ = network.add_edge(concourse, street, transit: 10, capacity: 9)
+    }
+  }
+
+  network
+}
+
+test "a stadium empties with no needless travel" {
+  network = stadium(sections: 16, crowd: 100)
+  found = directions_for(network)
+  expect found.schedule.finish == 139
+  expect travel_and_crossings(network, found.schedule) == (96_000, 6400)
+}

@@ -1,0 +1,111 @@
+// Compares `give_directions` with `solve`, and with a plain version, which builds the whole network
+// of copies and gives it to the graph library's least-cost flow.
+
+import ./model {
+  Arc, arcs_until, check_fullness, check_schedule, copy_of, crowded_network, random_network, sink,
+  source,
+}
+import graph
+import quickest { Network, give_directions, solve }
+import random
+import ./venues { directions_for, travel_and_crossings }
+
+// More than the crossings of any schedule here, so that travel always counts for more.
+const weight_of_travel = 1_000_000
+
+// The least travel, and then the fewest crossings, of any schedule with this arrival curve.
+fn least_cost(network: Network, curve: [Int]) -> (Int, Int) {
+  // A tick's deliveries gather at one more node, which lets through just what the curve says.
+  first_gate = copy_of(network, 0, curve.size)
+  var arcs = arcs_until(network, curve.size - 1)
+    .map(arc => if arc.to == sink { Arc { ..arc, to: first_gate + arc.tick } } else { arc })
+  for tick, out in curve {
+    capacity = if tick == 0 { out } else { out - curve[tick - 1] }
+    arcs.push(Arc { from: first_gate + tick, to: sink, capacity, limit: :unlimited, tick })
+  }
+
+  costs = arcs.map(arc => match arc.limit {
+    :edge(edge) => u32(network.edges[edge].transit * weight_of_travel + 1)
+    else => u32(0)
+  })
+
+  ends = arcs.map(arc => (arc.from, arc.to))
+  copies = graph.Network.from_edges(first_gate + curve.size, ends) else panic("a bad arc")
+  capacities = arcs.map(arc => u32(arc.capacity))
+  flow = copies.min_cost_flow(source, sink, capacities, costs, network.total_supply)
+  expect flow.total == network.total_supply
+  total = Int(flow.cost(costs))
+  (total / weight_of_travel, total % weight_of_travel)
+}
+
+fn check(network: Network, horizon_limit: Int) {
+  match solve(network, horizon_limit) {
+    :finished(plan) => {
+      found = directions_for(network, horizon_limit)
+      curve = plan.schedule.delivered
+      expect found.schedule.delivered == curve and found.bottleneck == plan.bottleneck
+      expect travel_and_crossings(network, found.schedule) == least_cost(network, curve)
+      check_schedule(network, found.schedule)
+      if found.bottleneck is some(full) { check_fullness(network, found.schedule, full) }
+    }
+    :horizon_reached(found) => {
+      expect give_directions(network, horizon_limit) == :horizon_reached(found)
+    }
+  }
+}
+
+test "directions for random networks agree with the plain version" {
+  var rng = random.new(u64(each(0..20)))
+  for _ in 0..200 { check(random_network(edit rng), rng.below(30)) }
+}
+
+test "directions for generated networks of up to 50 nodes agree with the plain version" (
+  seed: u64,
+) {
+  set_time_limit(120s)
+  var rng = random.new(seed)
+  check(crowded_network(edit rng), rng.below(60))
+}
+
+// Multiplies every quantity. A limit that no longer fits an Int was more than the supply anyway.
+fn scaled(small: Network, factor: Int) -> Network {
+  var large = Network.new()
+  for node in small.nodes {
+    limit = node.waiting_limit.map(units => units.saturating_mul(factor))
+    _ = if node.is_exit { large.add_exit() } else { large.add_node(node.supply * factor, limit) }
+  }
+
+  for edge in small.edges {
+    _ = large.add_edge(edge.from, edge.to, edge.transit, edge.capacity.saturating_mul(factor))
+  }
+
+  large
+}
+
+test "supplies that nearly fill an Int get directions that cost the same for each unit" {
+  var rng = random.new(u64(each(0..5)))
+  for _ in 0..40 {
+    small = crowded_network(edit rng)
+    :finished(expected) = give_directions(small, 100) else continue
+    factor = Int.max_value() / max(small.total_supply, 1)
+    found = directions_for(scaled(small, factor))
+    expect found.schedule.delivered == expected.schedule.delivered.map(units => units * factor)
+
+    var travel: i128 = 0, crossings: i128 = 0
+    for row in found.schedule.departures {
+      for edge, units in row {
+        travel += i128(units) * small.edges[edge].transit
+        crossings += units
+      }
+    }
+
+    least = travel_and_crossings(small, expected.schedule)
+    expect travel == i128(least.0) * factor and crossings == i128(least.1) * factor
+  }
+}
+
+test "the same network always gets the same directions" (seed: u64) {
+  var rng = random.new(seed), again = random.new(seed)
+  expect give_directions(random_network(edit rng), 30)
+    == give_directions(random_network(edit again), 30)
+}

@@ -10,6 +10,7 @@ import ./core/conservation { none_delivers_more_than_supply }
 import ./core/cut { Cut }
 import ./core/expansion { Expansion }
 import ./core/flow { Flow }
+import ./core/groups as grouping { form_groups }
 import ./core/loops { remove_instant_loops }
 import ./core/network as networks
 import ./core/rules { Attempt, total_delivered }
@@ -26,14 +27,21 @@ pub type Bottleneck = bottlenecks.Bottleneck
 pub type FullEdge = bottlenecks.FullEdge
 pub type FullNode = bottlenecks.FullNode
 pub type Ticks = bottlenecks.Ticks
+pub type Group = grouping.Group
+pub type Step = grouping.Step
 
 // The bottleneck rules out finishing a tick sooner. It's none only if the finish is tick 0.
 pub data Plan { schedule: Schedule, bottleneck: Bottleneck? }
 
 pub type Outcome = finished(Plan) | horizon_reached(Bottleneck)
 
-// A plan whose schedule has no needless travel.
-pub data Directions { schedule: Schedule, bottleneck: Bottleneck? }
+// A plan whose schedule has no needless travel, and who goes which way in it.
+pub data Directions {
+  schedule: Schedule,
+  bottleneck: Bottleneck?,
+  // In order of `start`, then of `out_at`, then of `steps`. Every node is first come, first served.
+  groups: List<Group>,
+}
 
 pub type DirectionsOutcome = finished(Directions) | horizon_reached(Bottleneck)
 
@@ -147,7 +155,8 @@ pub fn give_directions(network: Network, horizon_limit: Int) -> DirectionsOutcom
     :finished(plan) => {
       timetable = cheapest_timetable(network, plan.schedule.delivered)
       schedule = schedules.play(network, timetable) else panic("the search keeps every limit")
-      :finished(Directions { schedule, bottleneck: plan.bottleneck })
+      groups = form_groups(network, schedule.departures)
+      :finished(Directions { schedule, bottleneck: plan.bottleneck, groups })
     }
     :horizon_reached(found) => :horizon_reached(found)
   }

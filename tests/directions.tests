@@ -1,7 +1,13 @@
 // Directions for small networks, whose answers were worked out by hand.
 
-import quickest { FullEdge, Network, Ticks, give_directions }
+import quickest { FullEdge, Group, Network, Step, Ticks, give_directions }
+import ./stewards { check_groups }
 import ./venues { directions_for, travel_and_crossings, venue }
+
+// A step is (edge, tick).
+fn group(start: Size, units: Int, steps: [(Size, Size)], exit: Size, out_at: Int) -> Group {
+  Group { start, units, steps: steps.map(((edge, tick)) => Step { edge, tick }), exit, out_at }
+}
 
 test "nobody is sent to the side room and back" {
   network = venue(
@@ -19,6 +25,34 @@ fn two_rooms_and_a_hall() -> Network {
   venue([(2, 0), (2, 0), (0, none)], [(0, 2, 2, 2), (1, 2, 1, 2), (2, 3, 1, 1)])
 }
 
+test "those who get to the hall first leave it first" {
+  expect directions_for(two_rooms_and_a_hall()).groups == [
+    group(start: 0, units: 1, [(0, 0), (2, 3)], exit: 3, out_at: 4),
+    group(start: 0, units: 1, [(0, 0), (2, 4)], exit: 3, out_at: 5),
+    group(start: 1, units: 1, [(1, 0), (2, 1)], exit: 3, out_at: 2),
+    group(start: 1, units: 1, [(1, 0), (2, 2)], exit: 3, out_at: 3),
+  ]
+}
+
+test "a node's own supply leaves before units that get there at tick 0" {
+  network = venue([(1, 0), (1, none)], [(0, 1, 0, 1), (1, 2, 1, 1)])
+  expect directions_for(network).groups == [
+    group(start: 0, units: 1, [(0, 0), (1, 1)], exit: 2, out_at: 2),
+    group(start: 1, units: 1, [(1, 0)], exit: 2, out_at: 1),
+  ]
+}
+
+test "a unit that comes back joins the queue anew" {
+  // One of the four may not wait at tick 0, and is back at tick 1, behind the two that did.
+  network = venue([(4, 2)], [(0, 0, 1, 1), (0, 1, 1, 1)])
+  expect directions_for(network).groups == [
+    group(start: 0, units: 1, [(1, 0)], exit: 1, out_at: 1),
+    group(start: 0, units: 1, [(1, 1)], exit: 1, out_at: 2),
+    group(start: 0, units: 1, [(1, 2)], exit: 1, out_at: 3),
+    group(start: 0, units: 1, [(0, 0), (1, 3)], exit: 1, out_at: 4),
+  ]
+}
+
 test "the arrival curve comes before travel" {
   network = venue([(3, none), (1, none)], [(0, 2, 1, 1), (0, 2, 2, 1), (1, 2, 5, 1)])
   found = directions_for(network)
@@ -30,6 +64,10 @@ test "a unit that can't wait takes a detour" {
   network = venue([(2, 0), (0, none)], [(0, 1, 1, 1), (1, 0, 1, 1), (0, 2, 1, 1)])
   found = directions_for(network)
   expect found.schedule.departures == [[1, 0, 1], [0, 1, 0], [0, 0, 1], [0, 0, 0]]
+  expect found.groups == [
+    group(start: 0, units: 1, [(2, 0)], exit: 2, out_at: 1),
+    group(start: 0, units: 1, [(0, 0), (1, 1), (2, 2)], exit: 2, out_at: 3),
+  ]
 }
 
 test "where travel is the same, there are as few crossings as can be" {
@@ -37,6 +75,10 @@ test "where travel is the same, there are as few crossings as can be" {
   found = directions_for(network)
   expect found.schedule.finish == 2
   expect travel_and_crossings(network, found.schedule) == (6, 4)
+  expect found.groups == [
+    group(start: 0, units: 1, [(0, 0), (1, 0)], exit: 2, out_at: 2),
+    group(start: 0, units: 2, [(2, 0)], exit: 2, out_at: 2),
+  ]
 }
 
 test "less travel is worth any number of crossings" {
@@ -56,6 +98,7 @@ test "the largest supply gets directions, though its travel is more than an Int 
   most = Int.max_value()
   found = directions_for(venue([(most, none)], [(0, 1, 3, most)]))
   expect found.schedule.departures == [[most], [0], [0], [0]]
+  expect found.groups == [group(start: 0, units: most, [(0, 0)], exit: 1, out_at: 3)]
 }
 
 test "an edge of the longest transit is passed over" {
@@ -75,6 +118,7 @@ test "a network with no supply needs no directions" {
   found =
     directions_for(if each(true, false) { Network.new() } else { venue([(0, 0)], [(0, 1, 1, 1)]) })
   expect found.schedule.finish == 0 and found.bottleneck is none
+  expect found.groups.is_empty()
 }
 
 // A ring of concourse nodes, each with its own section. Every eighth has a gate to the exit.
@@ -101,4 +145,5 @@ test "a stadium empties with no needless travel" {
   found = directions_for(network)
   expect found.schedule.finish == 139
   expect travel_and_crossings(network, found.schedule) == (96_000, 6400)
+  check_groups(network, found)
 }

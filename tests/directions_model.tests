@@ -8,6 +8,7 @@ import ./model {
 import graph
 import quickest { Network, give_directions, solve }
 import random
+import ./stewards { check_groups }
 import ./venues { directions_for, travel_and_crossings }
 
 // More than the crossings of any schedule here, so that travel always counts for more.
@@ -46,6 +47,7 @@ fn check(network: Network, horizon_limit: Int) {
       expect found.schedule.delivered == curve and found.bottleneck == plan.bottleneck
       expect travel_and_crossings(network, found.schedule) == least_cost(network, curve)
       check_schedule(network, found.schedule)
+      check_groups(network, found)
       if found.bottleneck is some(full) { check_fullness(network, found.schedule, full) }
     }
     :horizon_reached(found) => {
@@ -65,6 +67,24 @@ test "directions for generated networks of up to 50 nodes agree with the plain v
   set_time_limit(120s)
   var rng = random.new(seed)
   check(crowded_network(edit rng), rng.below(60))
+}
+
+test "directions agree with the plain version where most edges take no time" {
+  var rng = random.new(u64(each(0..10)))
+  for _ in 0..30 {
+    var network = Network.new()
+    _ = network.add_exit()
+    for _ in 1..12 {
+      supply = if rng.below(3) == 0 { rng.below(30) } else { 0 }
+      _ = network.add_node(supply, if rng.below(2) == 0 { max(supply - 1, 0) } else { none })
+    }
+
+    for _ in 0..60 {
+      _ = network.add_edge(rng.below(12), rng.below(12), rng.below(5) / 4, 1 + rng.below(4))
+    }
+
+    check(network, 60)
+  }
 }
 
 // Multiplies every quantity. A limit that no longer fits an Int was more than the supply anyway.
@@ -88,7 +108,9 @@ test "supplies that nearly fill an Int get directions that cost the same for eac
     small = crowded_network(edit rng)
     :finished(expected) = give_directions(small, 100) else continue
     factor = Int.max_value() / max(small.total_supply, 1)
-    found = directions_for(scaled(small, factor))
+    large = scaled(small, factor)
+    found = directions_for(large)
+    check_groups(large, found)
     expect found.schedule.delivered == expected.schedule.delivered.map(units => units * factor)
 
     var travel: i128 = 0, crossings: i128 = 0

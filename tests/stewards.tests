@@ -1,0 +1,45 @@
+// Follows directions as a steward would, and holds them to the rules in the plainest way.
+
+import quickest { Directions, Group, Network }
+
+// A group's time at one node. A node's own supply got there at tick -1.
+type Stay { arrived: Int, left: Int }
+
+pub fn check_groups(network: Network, directions: Directions) {
+  var unplaced = network.nodes.map(node => node.supply)
+  var departures = directions.schedule.departures.map(row => List.filled(row.size, 0))
+  var stays = List.filled(network.nodes.size, List<Stay>())
+  for group in directions.groups {
+    expect group.units > 0
+    unplaced[group.start] -= group.units
+
+    var node = group.start, arrived = -1
+    for step in group.steps {
+      link = network.edges[step.edge]
+      expect link.from == node and step.tick >= arrived
+      departures[step.tick][step.edge] += group.units
+      stays[node].push(Stay { arrived, left: step.tick })
+      node = link.to
+      arrived = step.tick + link.transit
+    }
+
+    expect network.nodes[node].is_exit and group.exit == node and group.out_at == arrived
+  }
+
+  expect unplaced.all(units => units == 0)
+  expect departures == directions.schedule.departures
+  for queue in stays {
+    expect queue.all(
+      one => queue.all(other => one.arrived >= other.arrived or one.left <= other.left)
+    )
+  }
+
+  expect Set.of(directions.groups.map(group => group.steps)).size == directions.groups.size
+  expect directions.groups.map(group_order).is_sorted()
+}
+
+fn group_order(group: Group) -> List<Int> {
+  var key: List<Int> = [group.start, group.out_at]
+  for step in group.steps { key.append([step.edge, step.tick]) }
+  key
+}

@@ -13,6 +13,7 @@ import ./core/flow { Flow }
 import ./core/groups as grouping { form_groups }
 import ./core/loops { remove_instant_loops }
 import ./core/network as networks
+import ./core/routes as routing { routes_of }
 import ./core/rules { Attempt, total_delivered }
 import ./core/schedule as schedules
 import ./core/search { out_of_search_numbers }
@@ -29,6 +30,7 @@ pub type FullNode = bottlenecks.FullNode
 pub type Ticks = bottlenecks.Ticks
 pub type Group = grouping.Group
 pub type Step = grouping.Step
+pub type Route = routing.Route
 
 // The bottleneck rules out finishing a tick sooner. It's none only if the finish is tick 0.
 pub data Plan { schedule: Schedule, bottleneck: Bottleneck? }
@@ -41,6 +43,8 @@ pub data Directions {
   bottleneck: Bottleneck?,
   // In order of `start`, then of `out_at`, then of `steps`. Every node is first come, first served.
   groups: List<Group>,
+  // In order of `start`, then most units first, then in order of `edges`.
+  routes: List<Route>,
 }
 
 pub type DirectionsOutcome = finished(Directions) | horizon_reached(Bottleneck)
@@ -156,7 +160,8 @@ pub fn give_directions(network: Network, horizon_limit: Int) -> DirectionsOutcom
       timetable = cheapest_timetable(network, plan.schedule.delivered)
       schedule = schedules.play(network, timetable) else panic("the search keeps every limit")
       groups = form_groups(network, schedule.departures)
-      :finished(Directions { schedule, bottleneck: plan.bottleneck, groups })
+      routes = routes_of(groups)
+      :finished(Directions { schedule, bottleneck: plan.bottleneck, groups, routes })
     }
     :horizon_reached(found) => :horizon_reached(found)
   }

@@ -1,7 +1,7 @@
 // Directions for small networks, whose answers were worked out by hand.
 
-import quickest { FullEdge, Group, Network, Step, Ticks, give_directions }
-import ./stewards { check_groups }
+import quickest { FullEdge, Group, Network, Route, Step, Ticks, give_directions }
+import ./stewards { check_groups, check_routes }
 import ./venues { directions_for, travel_and_crossings, venue }
 
 // A step is (edge, tick).
@@ -18,6 +18,10 @@ test "nobody is sent to the side room and back" {
   expect found.schedule.delivered == [0, 2, 4, 6, 8]
   expect travel_and_crossings(network, found.schedule) == (11, 11)
   expect found.schedule.departures.all(row => row[1] == 0 and row[2] == 0)
+  expect found.routes == [
+    Route { start: 0, edges: [0, 3], units: 3, first_departure: 0, last_out: 4 },
+    Route { start: 1, edges: [3], units: 5, first_departure: 0, last_out: 3 },
+  ]
 }
 
 // Both rooms have to empty at once, and the second is nearer the hall.
@@ -58,6 +62,11 @@ test "the arrival curve comes before travel" {
   found = directions_for(network)
   expect found.schedule.delivered == [0, 1, 3, 3, 3, 4]
   expect travel_and_crossings(network, found.schedule) == (9, 4)
+  expect found.routes == [
+    Route { start: 0, edges: [0], units: 2, first_departure: 0, last_out: 2 },
+    Route { start: 0, edges: [1], units: 1, first_departure: 0, last_out: 2 },
+    Route { start: 1, edges: [2], units: 1, first_departure: 0, last_out: 5 },
+  ]
 }
 
 test "a unit that can't wait takes a detour" {
@@ -67,6 +76,10 @@ test "a unit that can't wait takes a detour" {
   expect found.groups == [
     group(start: 0, units: 1, [(2, 0)], exit: 2, out_at: 1),
     group(start: 0, units: 1, [(0, 0), (1, 1), (2, 2)], exit: 2, out_at: 3),
+  ]
+  expect found.routes == [
+    Route { start: 0, edges: [0, 1, 2], units: 1, first_departure: 0, last_out: 3 },
+    Route { start: 0, edges: [2], units: 1, first_departure: 0, last_out: 1 },
   ]
 }
 
@@ -78,6 +91,10 @@ test "where travel is the same, there are as few crossings as can be" {
   expect found.groups == [
     group(start: 0, units: 1, [(0, 0), (1, 0)], exit: 2, out_at: 2),
     group(start: 0, units: 2, [(2, 0)], exit: 2, out_at: 2),
+  ]
+  expect found.routes == [
+    Route { start: 0, edges: [2], units: 2, first_departure: 0, last_out: 2 },
+    Route { start: 0, edges: [0, 1], units: 1, first_departure: 0, last_out: 2 },
   ]
 }
 
@@ -99,6 +116,8 @@ test "the largest supply gets directions, though its travel is more than an Int 
   found = directions_for(venue([(most, none)], [(0, 1, 3, most)]))
   expect found.schedule.departures == [[most], [0], [0], [0]]
   expect found.groups == [group(start: 0, units: most, [(0, 0)], exit: 1, out_at: 3)]
+  expect found.routes
+    == [Route { start: 0, edges: [0], units: most, first_departure: 0, last_out: 3 }]
 }
 
 test "an edge of the longest transit is passed over" {
@@ -118,7 +137,7 @@ test "a network with no supply needs no directions" {
   found =
     directions_for(if each(true, false) { Network.new() } else { venue([(0, 0)], [(0, 1, 1, 1)]) })
   expect found.schedule.finish == 0 and found.bottleneck is none
-  expect found.groups.is_empty()
+  expect found.groups.is_empty() and found.routes.is_empty()
 }
 
 // A ring of concourse nodes, each with its own section. Every eighth has a gate to the exit.
@@ -146,4 +165,5 @@ test "a stadium empties with no needless travel" {
   expect found.schedule.finish == 139
   expect travel_and_crossings(network, found.schedule) == (96_000, 6400)
   check_groups(network, found)
+  check_routes(found)
 }

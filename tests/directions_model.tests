@@ -8,7 +8,7 @@ import ./model {
 import graph
 import quickest { Network, give_directions, solve }
 import random
-import ./stewards { check_groups }
+import ./stewards { check_groups, check_routes }
 import ./venues { directions_for, travel_and_crossings }
 
 // More than the crossings of any schedule here, so that travel always counts for more.
@@ -48,6 +48,7 @@ fn check(network: Network, horizon_limit: Int) {
       expect travel_and_crossings(network, found.schedule) == least_cost(network, curve)
       check_schedule(network, found.schedule)
       check_groups(network, found)
+      check_routes(found)
       if found.bottleneck is some(full) { check_fullness(network, found.schedule, full) }
     }
     :horizon_reached(found) => {
@@ -111,6 +112,7 @@ test "supplies that nearly fill an Int get directions that cost the same for eac
     large = scaled(small, factor)
     found = directions_for(large)
     check_groups(large, found)
+    check_routes(found)
     expect found.schedule.delivered == expected.schedule.delivered.map(units => units * factor)
 
     var travel: i128 = 0, crossings: i128 = 0

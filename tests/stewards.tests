@@ -1,6 +1,6 @@
 // Follows directions as a steward would, and holds them to the rules in the plainest way.
 
-import quickest { Directions, Group, Network }
+import quickest { Directions, Group, Network, Route }
 
 // A group's time at one node. A node's own supply got there at tick -1.
 type Stay { arrived: Int, left: Int }
@@ -41,5 +41,25 @@ pub fn check_groups(network: Network, directions: Directions) {
 fn group_order(group: Group) -> List<Int> {
   var key: List<Int> = [group.start, group.out_at]
   for step in group.steps { key.append([step.edge, step.tick]) }
+  key
+}
+
+pub fn check_routes(directions: Directions) {
+  followers = directions.groups.group_by(group => group.steps.map(step => step.edge))
+  expect directions.routes.map(route => route.edges).sorted() == followers.keys().sorted()
+  for route in directions.routes {
+    groups = followers[route.edges]
+    expect groups.all(group => group.start == route.start)
+    expect route.units == groups.sum(group => group.units)
+    expect route.first_departure == groups.map(group => group.steps[0].tick).min()
+    expect route.last_out == groups.map(group => group.out_at).max()
+  }
+
+  expect directions.routes.map(route_order).is_sorted()
+}
+
+fn route_order(route: Route) -> List<Int> {
+  var key: List<Int> = [route.start, -route.units]
+  for edge in route.edges { key.push(edge) }
   key
 }

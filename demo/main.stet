@@ -1,9 +1,10 @@
-// Clears a small theater, and prints who moves when, and what keeps it from being quicker.
+// Clears a small theater, and prints who moves when, what keeps it from being quicker, and the
+// routes to put on its signs.
 
-import quickest { Bottleneck, Network, Schedule, solve }
+import quickest { Bottleneck, Network, Route, Schedule, give_directions }
 
-// The package knows nodes and edges by number, so the demo keeps the edges' names.
-type Venue { network: Network, passages: List<Text> }
+// The package knows nodes and edges by number, so the demo keeps their names.
+type Venue { network: Network, places: List<Text>, passages: List<Text> }
 
 fn theater() -> Venue {
   var network = Network.new(), passages = List<Text>()
@@ -23,7 +24,7 @@ fn theater() -> Venue {
     passages.push(name)
   }
 
-  Venue { network, passages }
+  Venue { network, places: ["stalls", "balcony", "foyer", "street", "alley"], passages }
 }
 
 fn print_schedule(venue: Venue, schedule: Schedule) {
@@ -59,13 +60,23 @@ fn print_bottleneck(venue: Venue, found: Bottleneck) {
   }
 }
 
+fn print_routes(venue: Venue, routes: [Route]) {
+  Console.print("\nRoutes:")
+  for route in routes {
+    way = route.edges.map(edge => venue.passages[edge]).join(", then the ")
+    times = "first sets out at tick {route.first_departure}, last is out at {route.last_out}"
+    Console.print("  {route.units} from the {venue.places[route.start]} by the {way} ({times})")
+  }
+}
+
 fn main() {
   venue = theater()
-  match solve(venue.network, horizon_limit: 600) {
+  match give_directions(venue.network, horizon_limit: 600) {
     :finished(plan) => {
       print_schedule(venue, plan.schedule)
       Console.print("\nAll {venue.network.total_supply} are out at tick {plan.schedule.finish}.")
       if plan.bottleneck is some(found) { print_bottleneck(venue, found) }
+      print_routes(venue, plan.routes)
     }
     :horizon_reached(found) => print_bottleneck(venue, found)
   }

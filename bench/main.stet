@@ -1,6 +1,7 @@
-// Times `solve` on large networks of several shapes. To run just one, pass its name.
+// Times `solve` on large networks of several shapes. To run just one, pass its name. To time
+// `give_directions` on it, pass `directions` after that.
 
-import quickest { Network, solve }
+import quickest { Network, give_directions, solve }
 import random
 
 // A square floor with two-way passages, a crowd in every `spacing`th room, and exits along one
@@ -82,12 +83,23 @@ fn star(rooms: Int) -> Network {
   network
 }
 
+fn finish_of(network: Network, with_directions: Bool) -> Int {
+  horizon_limit = 10_000_000
+  if with_directions {
+    :finished(found) = give_directions(network, horizon_limit) else panic("it didn't finish")
+    return found.schedule.finish
+  }
+
+  :finished(plan) = solve(network, horizon_limit) else panic("it didn't finish")
+  plan.schedule.finish
+}
+
 fn time(name: Str, network: Network) {
-  if Env.args() is [only] and only != name { return }
+  if Env.args() is [only, ..] and only != name { return }
   start = Clock.monotonic()
-  :finished(plan) = solve(network, horizon_limit: 10_000_000) else panic("it didn't finish")
+  finish = finish_of(network, with_directions: Env.args() is [_, "directions"])
   size = "{network.nodes.size} nodes, {network.edges.size} edges, {network.total_supply} units"
-  Console.print("{name}: {size}, {plan.schedule.finish} ticks, in {Clock.monotonic() - start}")
+  Console.print("{name}: {size}, {finish} ticks, in {Clock.monotonic() - start}")
 }
 
 fn main() {

@@ -1,6 +1,7 @@
-// Holds `solve` to the README's promise that memory grows with (nodes + edges) × ticks.
+// Holds both calls to the README's promise that memory grows with (nodes + edges) × ticks, apart
+// from the groups and routes.
 
-import quickest { Network, solve }
+import quickest { Network, give_directions, solve }
 import random
 import tasks
 
@@ -14,6 +15,18 @@ fn finish_within_memory(network: Network, horizon_limit: Int) -> Int? {
   })
 }
 
+// Fails if directions need more than `solve` is allowed, plus 200 bytes for each group and route,
+// and 50 for each of their steps and edges.
+fn check_memory_of_directions(network: Network, horizon_limit: Int) {
+  :finished(found) = give_directions(network, horizon_limit) else panic("it didn't finish")
+  copies = (network.nodes.size + network.edges.size) * (found.schedule.finish + 1)
+  answer = found.groups.sum(group => 200 + 50 * group.steps.size)
+    + found.routes.sum(route => 200 + 50 * route.edges.size)
+  tasks.isolated(limits: tasks.Limits { memory: 500 * copies + (1 << 20) + answer }, () => {
+    _ = give_directions(network, horizon_limit)
+  })
+}
+
 // The lobby's own crowd goes first. The office's then all leave in one tick, each after a different
 // wait.
 test "a slow trickle into a crowded lobby fits in memory" {
@@ -24,6 +37,7 @@ test "a slow trickle into a crowded lobby fits in memory" {
   _ = network.add_edge(office, lobby, transit: 1, capacity: 1)
   _ = network.add_edge(lobby, street, transit: 1, capacity: 2000)
   expect finish_within_memory(network, 2001) == 2001
+  check_memory_of_directions(network, 2001)
 }
 
 // Rooms trickle into a corridor, which may be long, and may have crowds of its own. So one tick can
@@ -50,4 +64,20 @@ test "funnels fit in memory, from small and slow to large and quick" {
   (size, ticks) = each((1, 2000), (3, 700), (30, 70), (300, 7), (1000, 2))
   var rng = random.new(u64(each(0..6)))
   _ = finish_within_memory(funnel(edit rng, size, ticks), ticks)
+}
+
+test "directions through funnels fit in memory" {
+  set_time_limit(120s)
+  (size, ticks) = each((1, 2000), (3, 700), (30, 70), (300, 7), (1000, 2))
+  var rng = random.new(u64(each(0..3)))
+  check_memory_of_directions(funnel(edit rng, size, ticks), Int.max_value())
+}
+
+// There's just one group, so nearly all that's allowed is for the search.
+test "directions along one long edge fit in memory" {
+  var network = Network.new()
+  room = network.add_node(supply: Int.max_value())
+  street = network.add_exit()
+  _ = network.add_edge(room, street, transit: 20_000, capacity: Int.max_value())
+  check_memory_of_directions(network, 20_000)
 }

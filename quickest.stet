@@ -155,16 +155,59 @@ pub fn solve(network: Network, horizon_limit: Int) -> Outcome fails InvalidInput
 // that curve, it gives one with the least travel, and then the fewest crossings. It takes longer.
 pub fn give_directions(network: Network, horizon_limit: Int) -> DirectionsOutcome
     fails InvalidInput {
+  claim fails == (horizon_limit < 0)
+
+  // It agrees with `solve`, so all that's claimed there of the finish, the curve and the bottleneck
+  // holds here too.
+  claim if succeeds and solve(network, horizon_limit) returns outcome {
+    match outcome {
+      :finished(plan) => result is :finished(found)
+        and found.schedule.finish == plan.schedule.finish
+        and found.schedule.delivered == plan.schedule.delivered
+        and identical(found.bottleneck, plan.bottleneck)
+      :horizon_reached(expected) => result is :horizon_reached(found) and identical(found, expected)
+    }
+  }
+
+  // The schedule keeps all the rules of a plan's, and none with its curve is cheaper.
+  claim if succeeds and result is :finished(found) {
+    is_quickest_and_cheapest(network, found.schedule)
+  }
+
   match solve(network, horizon_limit) {
     :finished(plan) => {
-      timetable = cheapest_timetable(network, plan.schedule.delivered)
-      schedule = schedules.play(network, timetable) else panic("the search keeps every limit")
+      schedule = cheapest_schedule(network, plan.schedule)
       groups = form_groups(network, schedule.departures)
       routes = routes_of(groups)
       :finished(Directions { schedule, bottleneck: plan.bottleneck, groups, routes })
     }
     :horizon_reached(found) => :horizon_reached(found)
   }
+}
+
+spec fn is_quickest_and_cheapest(network: Network, schedule: Schedule) -> Bool {
+  schedule.is_true_of(network)
+    and schedule.accounts_for(network.total_supply)
+    and schedule.is_ahead_of_all(network)
+    and rules.finishes_by(network, schedule.departures, schedule.finish)
+    and (every row in schedule.departures { rules.has_no_instant_loop(network, row) })
+    and rules.is_cheapest(network, schedule.departures, schedule.finish)
+}
+
+// The search isn't proved, so its answer is checked.
+fn cheapest_schedule(network: Network, quickest: Schedule) -> Schedule {
+  proved require quickest.is_true_of(network),
+    quickest.is_ahead_of_all(network),
+    quickest.finish >= 0
+  proved require rules.finishes_by(network, quickest.departures, quickest.finish)
+  claim result.finish == quickest.finish and result.delivered == quickest.delivered
+  claim is_quickest_and_cheapest(network, result)
+
+  (timetable, prices) = cheapest_timetable(network, quickest.delivered)
+  schedule = schedules.play(network, timetable) else panic("the search keeps every limit")
+  if schedule.delivered != quickest.delivered { panic("the search keeps the arrival curve") }
+  if not prices.show_cheapest(network, schedule) { panic("the search finds the least cost") }
+  schedule
 }
 
 spec fn bottleneck_of(outcome: Outcome) -> Bottleneck? {

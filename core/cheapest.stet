@@ -10,6 +10,7 @@
 import ./copies { Arc, Copies }
 import ./cost { Cost }
 import ./network { Network }
+import ./prices { Prices }
 
 // The rank of a copy from which no fair arcs lead to a shortfall.
 const stuck = Int.max_value()
@@ -22,15 +23,17 @@ type Market {
   prices: List<Cost>,
 }
 
-// Some timetable has to get everything out with this curve.
-pub fn cheapest_timetable(network: Network, curve: [Int]) -> List<List<Int>> {
+// Also returns the prices that show it to be the cheapest. Some timetable has to get everything out
+// with this curve.
+pub fn cheapest_timetable(network: Network, curve: [Int]) -> (List<List<Int>>, Prices) {
   var market = Market.new(network, curve)
   while market.surplus.any(units => units > 0) {
     market.raise_prices()
     while market.push_surplus() {}
   }
 
-  market.copies.timetable(network)
+  rows = market.prices.chunks(network.nodes.size + 1).map(row => copy row)
+  (market.copies.timetable(network), Prices { rows })
 }
 
 fn Market.new(network: Network, curve: [Int]) -> Market {

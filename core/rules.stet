@@ -179,3 +179,48 @@ pub spec fn is_instant_loop(network: Network, row: [Int], circuit: [Size]) -> Bo
 pub spec fn has_no_instant_loop(network: Network, row: [Int]) -> Bool {
   every circuit: List<Size> { not is_instant_loop(network, row, circuit) }
 }
+
+pub spec fn transit_of(network: Network, edge: Int) -> Int {
+  network.edges.get(edge)?.transit else 0
+}
+
+// The sum of units times transit, over all departures from tick 0 to `last`.
+pub spec fn travel(network: Network, timetable: [List<Int>], last: Int) -> Int {
+  decreases last + 1
+
+  if last < 0 { return 0 }
+  travel(network, timetable, last - 1) + range_list(0, network.edges.size)
+    .sum(edge => sent(timetable, last, edge) * transit_of(network, edge))
+}
+
+// How many times a unit sets out along an edge, from tick 0 to `last`.
+pub spec fn crossings(network: Network, timetable: [List<Int>], last: Int) -> Int {
+  decreases last + 1
+
+  if last < 0 { return 0 }
+  crossings(network, timetable, last - 1)
+    + range_list(0, network.edges.size).sum(edge => sent(timetable, last, edge))
+}
+
+pub spec fn has_same_curve(
+  network: Network,
+  one: [List<Int>],
+  other: [List<Int>],
+  last: Int,
+) -> Bool {
+  every tick in 0..=last {
+    total_delivered(network, one, tick) == total_delivered(network, other, tick)
+  }
+}
+
+// No timetable that keeps the limits and has the same arrival curve has less travel, or as much
+// travel and fewer crossings.
+pub spec fn is_cheapest(network: Network, timetable: [List<Int>], last: Int) -> Bool {
+  every other: List<List<Int>> {
+    if is_legal(network, other, last) and has_same_curve(network, timetable, other, last) {
+      travel(network, timetable, last) < travel(network, other, last)
+        or (travel(network, timetable, last) == travel(network, other, last)
+          and crossings(network, timetable, last) <= crossings(network, other, last))
+    }
+  }
+}

@@ -18,6 +18,7 @@ import ./core/rules { Attempt, total_delivered }
 import ./core/schedule as schedules
 import ./core/search { out_of_search_numbers }
 import ./core/trim { trim_allows_no_more, trimmed }
+import ./core/trips { are_true_groups, check_groups }
 
 pub type Network = networks.Network
 pub type Node = networks.Node
@@ -174,10 +175,17 @@ pub fn give_directions(network: Network, horizon_limit: Int) -> DirectionsOutcom
     is_quickest_and_cheapest(network, found.schedule)
   }
 
+  // Every unit is in one group, which really gets out. Together the groups make just the schedule's
+  // departures, and nobody jumps a queue.
+  claim if succeeds and result is :finished(found) {
+    are_true_groups(network, found.schedule.departures, found.groups)
+  }
+
   match solve(network, horizon_limit) {
     :finished(plan) => {
       schedule = cheapest_schedule(network, plan.schedule)
       groups = form_groups(network, schedule.departures)
+      if not check_groups(network, schedule.departures, groups) { panic("the groups are true") }
       routes = routes_of(groups)
       :finished(Directions { schedule, bottleneck: plan.bottleneck, groups, routes })
     }

@@ -1,0 +1,313 @@
+// Says when groups are true of a timetable, and checks that they are. Nothing here depends on how
+// they were formed.
+
+import ./groups { Group, Step }
+import ./network { Network }
+import ./rules { is_exit, sent }
+
+// Each group makes a real trip, each unit is in one group, the groups make just the timetable's
+// departures, and nobody jumps a queue.
+pub spec fn are_true_groups(network: Network, timetable: [List<Int>], groups: [Group]) -> Bool {
+  (every group in groups { is_trip(network, group) })
+    and (every node, place in network.nodes { units_from(groups, node) == place.supply })
+    and (every tick: Int {
+      every edge: Int {
+        units_setting_out(groups, tick, edge) == sent(timetable, tick, edge)
+      }
+    })
+    and every one in groups {
+      every other in groups { waits_its_turn(network, one, other) }
+    }
+}
+
+// Each step starts where the group is, once it's there, and the last reaches its exit at `out_at`.
+spec fn is_trip(network: Network, group: Group) -> Bool {
+  group.units > 0
+    and is_exit(network, group.exit)
+    and node_after(network, group, group.steps.size) == group.exit
+    and tick_after(network, group, group.steps.size) == group.out_at
+    and every at in 0..group.steps.size { follows_on(network, group, at) }
+}
+
+spec fn follows_on(network: Network, group: Group, at: Int) -> Bool {
+  group.steps.get(at) is some(step)
+    and network.edges.get(step.edge) is some(link)
+    and link.from == node_after(network, group, at)
+    and step.tick >= tick_after(network, group, at)
+}
+
+// Where a group is after `count` of its steps.
+spec fn node_after(network: Network, group: Group, count: Int) -> Int {
+  step = group.steps.get(count - 1) else return group.start
+  network.edges.get(step.edge)?.to else -1
+}
+
+// When it got there. A node's own supply was there before tick 0.
+spec fn tick_after(network: Network, group: Group, count: Int) -> Int {
+  step = group.steps.get(count - 1) else return -1
+  step.tick + rules.transit_of(network, step.edge)
+}
+
+spec fn units_from(groups: [Group], node: Int) -> Int {
+  groups.sum(group => if group.start == node { group.units } else { 0 })
+}
+
+spec fn units_setting_out(groups: [Group], tick: Int, edge: Int) -> Int {
+  groups.sum(group => group.steps.sum(step => units_in_step(group, step, tick, edge)))
+}
+
+spec fn units_in_step(group: Group, step: Step, tick: Int, edge: Int) -> Int {
+  if step.tick == tick and step.edge == edge { group.units } else { 0 }
+}
+
+// Wherever `late` got to a node in a later tick than `early`, it doesn't leave in an earlier one.
+spec fn waits_its_turn(network: Network, late: Group, early: Group) -> Bool {
+  every late_at, late_step in late.steps {
+    every early_at, early_step in early.steps {
+      if node_after(network, late, late_at) == node_after(network, early, early_at)
+          and tick_after(network, late, late_at) > tick_after(network, early, early_at) {
+        late_step.tick >= early_step.tick
+      }
+    }
+  }
+}
+
+// It panics on a node, an edge or a tick that doesn't exist.
+pub fn check_groups(network: Network, timetable: [List<Int>], groups: [Group]) -> Bool {
+  claim if result { are_true_groups(network, timetable, groups) }
+
+  groups.all(group => check_trip(network, group))
+    and check_supplies(network, groups)
+    and check_departures(timetable, groups)
+    and check_queues(network, timetable.size, groups)
+}
+
+fn check_trip(network: Network, group: Group) -> Bool {
+  claim if result { is_trip(network, group) }
+
+  var node = group.start, arrived = -1
+  for at, step in group.steps {
+    invariant node == node_after(network, group, at) and arrived == tick_after(network, group, at)
+    invariant every done in 0..at { follows_on(network, group, done) }
+
+    link = network.edges[step.edge]
+    if link.from != node or step.tick < arrived { return false }
+    node = link.to
+    arrived = step.tick + link.transit
+  }
+
+  group.units > 0 and network.nodes[node].is_exit and group.exit == node and group.out_at == arrived
+}
+
+fn check_supplies(network: Network, groups: [Group]) -> Bool {
+  claim if result {
+    every node, place in network.nodes { units_from(groups, node) == place.supply }
+  }
+
+  var left = network.nodes.map(place => place.supply)
+  for at, group in groups {
+    invariant left.size == network.nodes.size and every node, place in network.nodes {
+      left[node] == place.supply - units_from(groups[..at], node)
+    }
+
+    left[group.start] -= group.units
+  }
+
+  left.all(units => units == 0)
+}
+
+fn check_departures(timetable: [List<Int>], groups: [Group]) -> Bool {
+  claim if result {
+    every tick: Int {
+      every edge: Int {
+        units_setting_out(groups, tick, edge) == sent(timetable, tick, edge)
+      }
+    }
+  }
+
+  var left = copy timetable
+  for at, group in groups {
+    invariant every tick: Int {
+      every edge: Int {
+        sent(left, tick, edge)
+          == sent(timetable, tick, edge) - units_setting_out(groups[..at], tick, edge)
+      }
+    }
+
+    take_departures(edit left, group)
+  }
+
+  left.all(row => row.all(units => units == 0))
+}
+
+fn take_departures(edit left: List<List<Int>>, group: Group) {
+  claim every tick: Int {
+    every edge: Int {
+      sent(left, tick, edge)
+        == sent(old left, tick, edge)
+          - group.steps.sum(step => units_in_step(group, step, tick, edge))
+    }
+  }
+
+  for at, step in group.steps {
+    invariant every tick: Int {
+      every edge: Int {
+        sent(left, tick, edge)
+          == sent(old left, tick, edge)
+            - group.steps[..at].sum(done => units_in_step(group, done, tick, edge))
+      }
+    }
+
+    left[step.tick][step.edge] -= group.units
+  }
+}
+
+// A group's time at the node from which it makes one of its steps.
+type Stay { node: Size, arrived: Int, left: Int }
+
+fn stay_before(network: Network, group: Group, at: Size) -> Stay {
+  claim at < group.steps.size and result.left == group.steps[at].tick
+  claim result.node == node_after(network, group, at)
+  claim result.arrived == tick_after(network, group, at) and result.arrived >= -1
+
+  left = group.steps[at].tick
+  if at == 0 { return Stay { node: group.start, arrived: -1, left } }
+  step = group.steps[at - 1]
+  link = network.edges[step.edge]
+  Stay { node: link.to, arrived: step.tick + link.transit, left }
+}
+
+fn check_queues(network: Network, ticks: Size, groups: [Group]) -> Bool {
+  claim if result {
+    every one in groups {
+      every other in groups { waits_its_turn(network, one, other) }
+    }
+  }
+
+  turns = find_turns(network, ticks, groups)
+  for done, group in groups {
+    invariant every late in groups[..done] {
+      every early in groups { waits_its_turn(network, late, early) }
+    }
+
+    if not check_turns(network, turns, group) { return false }
+    prove every early in groups { waits_its_turn(network, group, early) }
+  }
+
+  true
+}
+
+fn check_turns(network: Network, turns: [List<Int>], group: Group) -> Bool {
+  claim if result {
+    every early: Group {
+      if is_ahead_of_turns(network, turns, early) { waits_its_turn(network, group, early) }
+    }
+  }
+
+  for at in 0..group.steps.size {
+    invariant every done in 0..at {
+      tick_after(network, group, done) < 0
+        or (turn_of(turns, node_after(network, group, done), tick_after(network, group, done))
+            is some(turn)
+          and turn <= group.steps[done].tick)
+    }
+
+    stay = stay_before(network, group, at)
+    if stay.arrived >= 0 and stay.left < turns[stay.node][stay.arrived] { return false }
+  }
+
+  true
+}
+
+spec fn turn_of(turns: [List<Int>], node: Int, tick: Int) -> Int? {
+  row = try turns.get(node)
+  row.get(tick)
+}
+
+// No unit that gets to a node after this group has its turn before the group has left.
+spec fn is_ahead_of_turns(network: Network, turns: [List<Int>], group: Group) -> Bool {
+  every at, step in group.steps {
+    every tick: Int {
+      if tick > tick_after(network, group, at)
+          and turn_of(turns, node_after(network, group, at), tick) is some(turn) {
+        turn >= step.tick
+      }
+    }
+  }
+}
+
+// The next to arrive has its turn no sooner than this step.
+spec fn is_noted(network: Network, turns: [List<Int>], group: Group, at: Int) -> Bool {
+  group.steps.get(at) is some(step)
+    and turn_of(turns, node_after(network, group, at), tick_after(network, group, at) + 1)
+      is some(turn)
+    and turn >= step.tick
+}
+
+// `turns[node][tick]` is when the last unit leaves, of those that got to the node before that tick.
+fn find_turns(network: Network, ticks: Size, groups: [Group]) -> List<List<Int>> {
+  claim every group in groups { is_ahead_of_turns(network, result, group) }
+
+  var turns = List.filled(network.nodes.size, List.filled(ticks + 1, 0))
+  for done, group in groups {
+    invariant every noted in groups[..done] {
+      every at in 0..noted.steps.size { is_noted(network, turns, noted, at) }
+    }
+
+    note_stays(network, edit turns, group)
+  }
+
+  spec noted = turns
+  for node in 0..turns.size {
+    invariant turns.size == noted.size
+    invariant every each, row in turns {
+      if each < node { is_running_maximum(noted[each], row) } else { row == noted[each] }
+    }
+
+    carry_forward(edit turns[node])
+  }
+
+  turns
+}
+
+fn note_stays(network: Network, edit turns: List<List<Int>>, group: Group) {
+  claim every at in 0..group.steps.size { is_noted(network, turns, group, at) }
+  claim are_no_sooner(old turns, turns)
+
+  for at in 0..group.steps.size {
+    invariant are_no_sooner(old turns, turns)
+    invariant every done in 0..at { is_noted(network, turns, group, done) }
+
+    stay = stay_before(network, group, at)
+    edit turn = turns[stay.node][stay.arrived + 1]
+    turn = max(turn, stay.left)
+  }
+}
+
+spec fn are_no_sooner(before: [List<Int>], after: [List<Int>]) -> Bool {
+  after.size == before.size and every node, row in after {
+    row.size == before[node].size and every tick, turn in row { turn >= before[node][tick] }
+  }
+}
+
+spec fn is_running_maximum(before: [Int], after: [Int]) -> Bool {
+  after.size == before.size and every tick, turn in after {
+    every earlier in 0..=tick { turn >= before[earlier] }
+  }
+}
+
+fn carry_forward(edit row: List<Int>) {
+  claim is_running_maximum(old row, row)
+
+  var latest = 0
+  for tick in 0..row.size {
+    invariant row.size == old row.size
+      and every later in tick..row.size { row[later] == (old row)[later] }
+    invariant every done in 0..tick {
+      latest >= (old row)[done] and every earlier in 0..=done { row[done] >= (old row)[earlier] }
+    }
+
+    latest = max(latest, row[tick])
+    row[tick] = latest
+  }
+}

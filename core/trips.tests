@@ -1,0 +1,39 @@
+// Two rooms of one each lead to a hall, a tick and two ticks away, which has a door for one.
+fn two_rooms() -> Network {
+  var network = Network.new()
+  near = network.add_node(supply: 1)
+  far = network.add_node(supply: 1)
+  hall = network.add_node()
+  street = network.add_exit()
+  _ = network.add_edge(near, hall, transit: 1, capacity: 1)
+  _ = network.add_edge(far, hall, transit: 2, capacity: 1)
+  _ = network.add_edge(hall, street, transit: 1, capacity: 1)
+  network
+}
+
+// A room's unit sets out at once, and leaves the hall at this tick.
+fn from_room(start: Size, tick: Size) -> Group {
+  steps: List<Step> = [Step { edge: start, tick: 0 }, Step { edge: 2, tick }]
+  Group { start, units: 1, steps, exit: 3, out_at: tick + 1 }
+}
+
+fn passes(groups: [Group]) -> Bool {
+  check_groups(two_rooms(), [[1, 1, 0], [0, 0, 0], [0, 0, 1], [0, 0, 1], [0, 0, 0]], groups)
+}
+
+test "groups pass if they take their turns, but not if one jumps the queue" {
+  expect passes([from_room(0, 2), from_room(1, 3)])
+  expect not passes([from_room(0, 3), from_room(1, 2)])
+}
+
+test "groups have to make just the timetable's departures, with every unit" {
+  expect not passes([from_room(0, 1), from_room(1, 3)])
+  expect not passes([from_room(0, 2)])
+}
+
+test "a group's steps have to lead from its start to its exit" {
+  (near, far) = (from_room(0, 2), from_room(1, 3))
+  expect not passes([Group { ..near, start: 1 }, Group { ..far, start: 0 }])
+  expect not passes([Group { ..near, exit: 2 }, far])
+  expect not passes([Group { ..near, out_at: 4 }, far])
+}

@@ -13,7 +13,7 @@ import ./core/flow { Flow }
 import ./core/groups as grouping { form_groups }
 import ./core/loops { remove_instant_loops }
 import ./core/network as networks
-import ./core/routes as routing { routes_of }
+import ./core/routes as routing { are_true_routes, routes_of }
 import ./core/rules { Attempt, total_delivered }
 import ./core/schedule as schedules
 import ./core/search { out_of_search_numbers }
@@ -180,6 +180,9 @@ pub fn give_directions(network: Network, horizon_limit: Int) -> DirectionsOutcom
   claim if succeeds and result is :finished(found) {
     are_true_groups(network, found.schedule.departures, found.groups)
   }
+
+  // The routes add up to the groups.
+  claim if succeeds and result is :finished(found) { are_true_routes(found.groups, found.routes) }
 
   match solve(network, horizon_limit) {
     :finished(plan) => {

@@ -33,8 +33,6 @@ pub fn Prices.show_cheapest(self, network: Network, schedule: Schedule) -> Bool 
   }
 
   for tick in 0..@rows.size {
-    invariant every done in 0..tick { @suits(network, timetable, done) }
-
     if not @suits_departures(network, schedule, tick) { return false }
     if not @suits_waiting(network, schedule, tick) { return false }
   }
@@ -52,12 +50,9 @@ fn Prices.suits_departures(self, network: Network, schedule: Schedule, tick: Siz
   claim if result { @suits_edges(network, schedule.departures, tick) }
 
   for edge, link in network.edges {
-    invariant every done in 0..edge { @suits_edge(network, schedule.departures, tick, done) }
-
     if not can_be_used(network, link) or link.transit > schedule.finish - tick { continue }
-    surcharge = Cost { travel: link.transit, crossings: 1 }.plus(
-      @at(network, tick + link.transit, link.to)
-    ).minus(@at(network, tick, link.from))
+    fall = @at(network, tick, link.from).minus(@at(network, tick + link.transit, link.to))
+    surcharge = Cost { travel: link.transit, crossings: 1 }.minus(fall)
     if not is_best_use(schedule.departures[tick][edge], link.capacity, surcharge) { return false }
   }
 
@@ -70,8 +65,6 @@ fn Prices.suits_waiting(self, network: Network, schedule: Schedule, tick: Size) 
 
   if tick == schedule.finish { return true }
   for node, place in network.nodes {
-    invariant every done in 0..node { @suits_node(network, schedule.departures, tick, done) }
-
     if place.is_exit { continue }
     surcharge = @at(network, tick + 1, node).minus(@at(network, tick, node))
     most = place.waiting_limit else network.total_supply

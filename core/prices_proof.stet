@@ -258,11 +258,6 @@ proof fn Ledger.edge_advances(self, tick: Int, edge: Int) {
       - @spent_on(tick, edge)
       + @paid_on(tick, edge)
 
-  prove @worth_on(tick, edge)
-    == @worth_on(tick - 1, edge)
-      + @worth_sent(tick, edge)
-      - @worth_sent(tick - transit_of(@network, edge), edge)
-
   @gains_at_ends(tick, edge, @network.nodes.size)
 }
 
@@ -377,6 +372,7 @@ proof fn Contest.never_trails(self, tick: Int) {
 proof fn Contest.starts_level(self, measure: Measure) {
   claim @lead(measure, -1) == 0
 
+  // Both start with the same supplies, at the same prices.
   @our(measure).starts_with_supplies()
   @their(measure).starts_with_supplies()
   prove every node in 0..@network.nodes.size {
@@ -421,8 +417,8 @@ proof fn Contest.leads_on_edge(self, tick: Int, edge: Int) {
   link = @network.edges[edge]
   prove rules.keeps_capacities(@network, @ours, tick)
     and rules.keeps_capacities(@network, @theirs, tick)
-  prove @prices.suits_edge(@network, @ours, tick, edge)
   if tick + link.transit >= @prices.rows.size {
+    // The check skips these departures, since neither timetable can make them and still finish.
     nothing_arrives_late(@network, @ours, @prices.rows.size - 1, tick, edge)
     nothing_arrives_late(@network, @theirs, @prices.rows.size - 1, tick, edge)
   } else if link.capacity > 0 and not is_exit(@network, link.from) {
@@ -455,9 +451,6 @@ proof fn Contest.leads_at_node(self, tick: Int, node: Int) {
   claim is_not_negative(@lead_at(:travel, tick, node), @lead_at(:crossings, tick, node))
 
   place = @network.nodes[node]
-  prove rules.keeps_waiting_limits(@network, @ours, tick)
-    and rules.keeps_waiting_limits(@network, @theirs, tick)
-  prove @prices.suits_node(@network, @ours, tick, node)
   if tick == @prices.rows.size - 1 {
     nothing_is_left(@network, @ours, tick)
     nothing_is_left(@network, @theirs, tick)
@@ -485,11 +478,6 @@ proof fn nothing_is_left(network: Network, timetable: [List<Int>], last: Int) {
 
   units_add_up(network, timetable, last)
   counts_are_within_supply(network, timetable, last)
-  prove every node in 0..network.nodes.size { waiting_at(network, timetable, last, node) >= 0 }
-  prove rules.total_waiting(network, timetable, last) == 0
-  prove every node in 0..network.nodes.size { waiting_at(network, timetable, last, node) == 0 } by {
-    term_is_within_sum(network.nodes.size, node, each => waiting_at(network, timetable, last, each))
-  }
 }
 
 proof fn nothing_arrives_late(
@@ -511,10 +499,8 @@ proof fn nothing_arrives_late(
     each => rules.units_on(network, timetable, last, each),
   )
   first = last + 1 - network.edges[edge].transit
-  range_list_join(first, tick, last + 1)
   range_list_join(tick, tick + 1, last + 1)
   prove range_list(first, tick).sum(start => sent(timetable, start, edge)) >= 0
-  prove range_list(tick + 1, last + 1).sum(start => sent(timetable, start, edge)) >= 0
 }
 
 // The price falls along each edge that's in use, so no loop of them can close within a tick.

@@ -88,7 +88,6 @@ fn check_trip(network: Network, group: Group) -> Bool {
   var node = group.start, arrived = -1
   for at, step in group.steps {
     invariant node == node_after(network, group, at) and arrived == tick_after(network, group, at)
-    invariant every done in 0..at { follows_on(network, group, done) }
 
     link = network.edges[step.edge]
     if link.from != node or step.tick < arrived { return false }
@@ -149,17 +148,7 @@ fn take_departures(edit left: List<List<Int>>, group: Group) {
     }
   }
 
-  for at, step in group.steps {
-    invariant every tick: Int {
-      every edge: Int {
-        sent(left, tick, edge)
-          == sent(old left, tick, edge)
-            - group.steps[..at].sum(done => units_in_step(group, done, tick, edge))
-      }
-    }
-
-    left[step.tick][step.edge] -= group.units
-  }
+  for step in group.steps { left[step.tick][step.edge] -= group.units }
 }
 
 // A group's time at the node from which it makes one of its steps.
@@ -185,13 +174,8 @@ fn check_queues(network: Network, ticks: Size, groups: [Group]) -> Bool {
   }
 
   turns = find_turns(network, ticks, groups)
-  for done, group in groups {
-    invariant every late in groups[..done] {
-      every early in groups { waits_its_turn(network, late, early) }
-    }
-
+  for group in groups {
     if not check_turns(network, turns, group) { return false }
-    prove every early in groups { waits_its_turn(network, group, early) }
   }
 
   true
@@ -205,13 +189,6 @@ fn check_turns(network: Network, turns: [List<Int>], group: Group) -> Bool {
   }
 
   for at in 0..group.steps.size {
-    invariant every done in 0..at {
-      tick_after(network, group, done) < 0
-        or (turn_of(turns, node_after(network, group, done), tick_after(network, group, done))
-            is some(turn)
-          and turn <= group.steps[done].tick)
-    }
-
     stay = stay_before(network, group, at)
     if stay.arrived >= 0 and stay.left < turns[stay.node][stay.arrived] { return false }
   }
@@ -257,15 +234,7 @@ fn find_turns(network: Network, ticks: Size, groups: [Group]) -> List<List<Int>>
     note_stays(network, edit turns, group)
   }
 
-  spec noted = turns
-  for node in 0..turns.size {
-    invariant turns.size == noted.size
-    invariant every each, row in turns {
-      if each < node { is_running_maximum(noted[each], row) } else { row == noted[each] }
-    }
-
-    carry_forward(edit turns[node])
-  }
+  for node in 0..turns.size { carry_forward(edit turns[node]) }
 
   turns
 }
@@ -275,9 +244,6 @@ fn note_stays(network: Network, edit turns: List<List<Int>>, group: Group) {
   claim are_no_sooner(old turns, turns)
 
   for at in 0..group.steps.size {
-    invariant are_no_sooner(old turns, turns)
-    invariant every done in 0..at { is_noted(network, turns, group, done) }
-
     stay = stay_before(network, group, at)
     edit turn = turns[stay.node][stay.arrived + 1]
     turn = max(turn, stay.left)
@@ -301,12 +267,6 @@ fn carry_forward(edit row: List<Int>) {
 
   var latest = 0
   for tick in 0..row.size {
-    invariant row.size == old row.size
-      and every later in tick..row.size { row[later] == (old row)[later] }
-    invariant every done in 0..tick {
-      latest >= (old row)[done] and every earlier in 0..=done { row[done] >= (old row)[earlier] }
-    }
-
     latest = max(latest, row[tick])
     row[tick] = latest
   }

@@ -1,6 +1,6 @@
 # quickest
 
-A Stet package that finds the quickest way to empty a network, such as a venue or a backlog. You give it supplies, exits, transit times, per-tick capacities and waiting limits. It returns the earliest finish, the departures for each edge and tick, the arrival curve, and the bottleneck that rules out finishing sooner.
+A Stet package that finds the quickest way to empty a network, such as a venue or a backlog. You give it supplies, exits, transit times, per-tick capacities and waiting limits. It returns the earliest finish, the departures for each edge and tick, the arrival curve, and the bottleneck that rules out finishing sooner. A second call also gives directions: who goes which way, with no needless travel.
 
 Add it to your program with `stet add PATH/TO/THIS/FOLDER flows/quickest`.
 
@@ -37,17 +37,18 @@ out so far: [0, 0, 0, 3, 6, 9, 10]
 edge 1 is the limit in ticks 2 to 4
 ```
 
-demo/main.stet clears a theater and prints its whole schedule. Build it with `stet build demo/main.stet -o tmp/demo`, and run `tmp/demo`.
+demo/main.stet clears a theater and prints its whole schedule, and its routes. Build it with `stet build demo/main.stet -o tmp/demo`, and run `tmp/demo`.
 
 ## The network
 - Quantities and times are whole numbers. Nodes, edges and ticks are numbered from 0.
 - An edge goes one way. Up to `capacity` units can set out in each tick. They arrive `transit` ticks later, which may be 0, and can go on in that same tick.
 - A `waiting_limit` is how many units may stay at a node from one tick to the next, **including its own supply**. Units that pass straight through don't count. By default there's no limit.
+- **Warning: a node that starts over its waiting limit has to shed the excess at once.** A room of 100 with a limit of 20 never empties unless 80 can leave at tick 0. If its own crowd may stay, give it a limit of at least its supply.
 - An exit takes any number of units, and none comes back.
 - A negative number, an unknown node, or supplies that overflow an Int fail with `InvalidInput`.
 
 ## The answer
-`solve` returns `:finished(plan)` if everything can be out by tick `horizon_limit`, and otherwise `:horizon_reached(bottleneck)`. A plan has a `schedule` and, unless it finishes at tick 0, a `bottleneck` for the tick before its finish.
+`solve` returns `:finished(plan)` if everything can be out by tick `horizon_limit`, and otherwise `:horizon_reached(bottleneck)`, with no partial schedule. A plan has a `schedule` and, unless it finishes at tick 0, a `bottleneck` for the tick before its finish.
 
 | Schedule | |
 |-|-|
@@ -57,7 +58,7 @@ demo/main.stet clears a theater and prints its whole schedule. Build it with `st
 | `traveling[tick]` | The units that are on edges when the tick ends. |
 | `delivered[tick]` | The arrival curve: all that are out so far. It's as high as it can be at every tick. |
 
-A schedule doesn't minimize the distance traveled, so a unit with time to spare may take a longer route than it needs, or go round a loop where it could have waited.
+`solve` doesn't minimize travel, so a unit with time to spare may take a longer route than it needs, or go round a loop where it could have waited. To avoid that, ask for [directions](#directions).
 
 | Bottleneck | |
 |-|-|
@@ -69,22 +70,56 @@ A schedule doesn't minimize the distance traveled, so a unit with time to spare 
 
 Where several bottlenecks are equally tight, you get the one nearest the exits, so widening it may only reveal the next.
 
-## Speed
-The search adds a copy of the network for each tick, and stops at the finish, at the horizon limit, or once it finds that more ticks can't help. Memory grows with (nodes + edges) × ticks, so use the horizon limit to bound it. Ticks in which units only travel count too. These rough times are from bench/main.stet, which peaks at about 460 MB.
+## Directions
+`give_directions` has the same refusals, finish, arrival curve and bottleneck as `solve`. It returns `:finished(directions)`, with a `schedule`, a `bottleneck`, `groups` and `routes`, or else `:horizon_reached(bottleneck)`. For the network above:
 
-| Network | Nodes | Edges | Ticks | Time |
-|-|-:|-:|-:|-:|
-| A full floor | 904 | 3,484 | 735 | 0.1 s |
-| A few crowded halls on that floor | 904 | 3,484 | 771 | 3 s |
-| A district | 10,012 | 39,612 | 959 | 4 s |
-| A long queue | 5 | 9 | 833,339 | 0.4 s |
-| A burst held in a line of buffers | 12 | 11 | 10,010 | 14 s |
-| Two rooms that share a hall | 4 | 3 | 20,001 | 8 s |
-| Many rooms around one exit | 20,001 | 20,000 | 1 | 2 s |
+```stet
+if give_directions(network, horizon_limit: 100) is :finished(directions) {
+  for route in directions.routes {
+    Console.print("{route.units} from node {route.start} by edges {route.edges}")
+  }
+}
+```
+```text
+10 from node 0 by edges [0, 1]
+```
+
+Of all the schedules that keep the limits and have that arrival curve, you get one with the least travel, and of those, one with the fewest crossings. Travel is units times transit, summed over all departures, so waiting isn't travel. A crossing is one unit setting out along one edge.
+
+| Group | Units that start at the same node and make the whole trip together |
+|-|-|
+| `start`, `units` | Their node, and how many they are. |
+| `steps` | Each has an `edge`, and the `tick` of setting out along it. Between steps, the group waits where it is. |
+| `exit`, `out_at` | Where and when it's out. |
+
+Every node is first come, first served: no unit leaves it in an earlier tick than one that got there in an earlier tick. Its own supply was there before all others, and a unit that comes back joins the queue anew. No two groups have the same steps. They're in order of `start`, then of `out_at`, then of their steps, by edge and then tick.
+
+| Route | For the signs. There's one for each list of edges that some group follows |
+|-|-|
+| `start`, `edges`, `units` | The node, the way out from it, and how many go that way. |
+| `first_departure`, `last_out` | The tick at which the first sets out, and the tick at which the last is out. |
+
+Routes are in order of `start`, then most units first, then of their edges.
+
+## Speed
+The search adds a copy of the network for each tick, and stops at the finish, at the horizon limit, or once it finds that more ticks can't help. Memory grows with (nodes + edges) × ticks, so use the horizon limit to bound it. Ticks in which units only travel count too. Directions keep that bound, apart from the groups and routes themselves. These rough times are from bench/main.stet, which peaks at about 460 MB for `solve`.
+
+| Network | Nodes | Edges | Ticks | `solve` | `give_directions` |
+|-|-:|-:|-:|-:|-:|
+| A full floor | 904 | 3,484 | 735 | 0.1 s | 35 s |
+| A few crowded halls on that floor | 904 | 3,484 | 771 | 3 s | 40 s |
+| A district | 10,012 | 39,612 | 959 | 4 s | over 3 minutes, and 1.3 GB |
+| A long queue | 5 | 9 | 833,339 | 0.4 s | 3 s, and 670 MB |
+| A burst held in a line of buffers | 12 | 11 | 10,010 | 14 s | 14 s |
+| Two rooms that share a hall | 4 | 3 | 20,001 | 8 s | 8 s |
+| Many rooms around one exit | 20,001 | 20,000 | 1 | 2 s | 2 s |
 
 The last three are the slow kinds. When units wait a long time on their way, the time grows with the square of the ticks. That can happen wherever two supplies share a route, even with no waiting limits. It can also grow with the square of the edges that meet at one node.
 
+`give_directions` runs `solve`, and then a second search, which takes far longer where there are many routes of different lengths to choose from. A stadium of 64 sections of 900, over 846 ticks, takes about a second.
+
 ## What's proved and tested
+### `solve`
 **Proved** for every network and horizon limit. The claims are at the top of `solve`, and core/rules.stet says what a timetable, its limits and a route are.
 - `solve` ends with an answer, and only fails if the horizon limit is negative. It doesn't panic, unless one call runs 2^63 searches.
 - A schedule exceeds no capacity or waiting limit, and gets everything out. Its counts follow from its departures, and add up to the supply at every tick.
@@ -107,3 +142,21 @@ The last three are the slow kinds. When units wait a long time on their way, the
 - A refusal gives the right case of `InvalidInput`.
 - Memory grows with (nodes + edges) × ticks. tests/memory.tests allows 500 bytes for each, and a megabyte besides.
 - Large networks are practical. test/large.stet solves one of 10,000 nodes and one of 833,000 ticks, within 20 s each. No test holds `solve` to the times above.
+
+### `give_directions`
+**Checked on every call.** Its search for the least travel isn't proved, and nor is the forming of groups. So it checks both, and would panic if either were wrong. It's proved that whatever passes the checks keeps these rules, in the terms of core/rules.stet and core/trips.stet:
+- The schedule has the same finish and arrival curve as `solve`'s. It exceeds no capacity or waiting limit, gets everything out, and sends nothing round a loop that takes no time. Its counts follow from its departures, and add up to the supply at every tick.
+- No timetable that keeps the limits and has that curve has less travel, or as much travel and fewer crossings.
+- Each node's groups add up to its supply. Each group's steps lead from its node to its exit, none sets out before the group has arrived, and the last ends at `out_at`. Together the groups make exactly the schedule's departures.
+- Nobody jumps a queue.
+
+**Proved** of every call that doesn't panic:
+- It fails just when the horizon limit is negative. It reaches the limit just when `solve` does, and always has the same bottleneck.
+- There's exactly one route for each list of edges that a group follows. It has those groups' starting node, their total units, their first departure and their last tick out.
+
+**Only tested,** mostly against a plain least-cost flow on thousands of random networks of up to about 50 nodes:
+- It ends, and its checks pass, so that every network gets an answer. That includes supplies that fill an Int.
+- No two groups have the same steps, and the groups and routes are in order.
+- The same network always gives the same directions, and a refusal gives the right case of `InvalidInput`.
+- Memory keeps the bound for `solve`. tests/memory.tests adds 200 bytes for each group and route, and 50 for each of their steps and edges.
+- test/stadium.stet gives directions for the stadium within a minute.

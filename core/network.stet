@@ -54,6 +54,7 @@ pub fn Network.new() -> Network {
 
 // Adds a node that has `supply` units at tick 0, and returns its number. At most `waiting_limit`
 // units may stay there from one tick to the next, counting its own supply. None means no limit.
+// So a room of 100 with a limit of 20 never empties unless 80 can leave at tick 0.
 pub fn Network.add_node(edit self, supply: Int = 0, waiting_limit: Int? = none) -> Size
     fails InvalidInput {
   claim fails

@@ -215,3 +215,16 @@ test "a gate that nobody can get to isn't blamed" {
   _ = network.add_edge(gate, 1, transit: 1, capacity: 1)
   expect obstacle_in(network, 100).full_nodes.map(full => full.node) == [0, 1]
 }
+
+test "a room of 100 with a limit of 20 never empties unless 80 can leave at tick 0" {
+  door = each(79, 80)
+  var network = Network.new()
+  room = network.add_node(supply: 100, waiting_limit: 20)
+  street = network.add_exit()
+  _ = network.add_edge(room, street, transit: 1, capacity: door)
+  if door == 80 {
+    expect plan_for(network).schedule.finish == 2
+  } else {
+    expect obstacle_in(network, 100).holds_forever
+  }
+}

@@ -70,22 +70,24 @@ test "directions for generated networks of up to 50 nodes agree with the plain v
   check(crowded_network(edit rng), rng.below(60))
 }
 
+pub fn mostly_instant_network(edit rng: random.Rng) -> Network {
+  var network = Network.new()
+  _ = network.add_exit()
+  for _ in 1..12 {
+    supply = if rng.below(3) == 0 { rng.below(30) } else { 0 }
+    _ = network.add_node(supply, if rng.below(2) == 0 { max(supply - 1, 0) } else { none })
+  }
+
+  for _ in 0..60 {
+    _ = network.add_edge(rng.below(12), rng.below(12), rng.below(5) / 4, 1 + rng.below(4))
+  }
+
+  network
+}
+
 test "directions agree with the plain version where most edges take no time" {
   var rng = random.new(u64(each(0..10)))
-  for _ in 0..30 {
-    var network = Network.new()
-    _ = network.add_exit()
-    for _ in 1..12 {
-      supply = if rng.below(3) == 0 { rng.below(30) } else { 0 }
-      _ = network.add_node(supply, if rng.below(2) == 0 { max(supply - 1, 0) } else { none })
-    }
-
-    for _ in 0..60 {
-      _ = network.add_edge(rng.below(12), rng.below(12), rng.below(5) / 4, 1 + rng.below(4))
-    }
-
-    check(network, 60)
-  }
+  for _ in 0..30 { check(mostly_instant_network(edit rng), 60) }
 }
 
 // Multiplies every quantity. A limit that no longer fits an Int was more than the supply anyway.

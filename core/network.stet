@@ -1,7 +1,7 @@
 // The network that a caller describes. Each number is checked as it's added, so the rest of the
 // package can rely on the claims below.
 
-pub data Node { supply: Int, waiting_limit: Int?, is_exit: Bool }
+pub data Node { supply: Int, waiting_limit: Int?, is_exit: Bool, priority: Int = 0 }
 
 // Up to `capacity` units can set out in each tick, and they arrive `transit` ticks later.
 pub data Edge { from: Size, to: Size, transit: Int, capacity: Int }
@@ -26,6 +26,7 @@ pub type Network {
 pub type InvalidInput =
   | negative_supply(Int)
   | negative_waiting_limit(Int)
+  | negative_priority(Int)
   | negative_transit(Int)
   | negative_capacity(Int)
   | negative_horizon_limit(Int)
@@ -37,6 +38,7 @@ InvalidInput is Shown {
     match self {
       :negative_supply(n) => "a supply can't be negative, but this one is {n}"
       :negative_waiting_limit(n) => "a waiting limit can't be negative, but this one is {n}"
+      :negative_priority(n) => "a priority can't be negative, but this one is {n}"
       :negative_transit(n) => "a transit time can't be negative, but this one is {n}"
       :negative_capacity(n) => "a capacity can't be negative, but this one is {n}"
       :negative_horizon_limit(n) => "the horizon limit can't be negative, but it is {n}"
@@ -55,24 +57,34 @@ pub fn Network.new() -> Network {
 // Adds a node that has `supply` units at tick 0, and returns its number. At most `waiting_limit`
 // units may stay there from one tick to the next, counting its own supply. None means no limit.
 // So a room of 100 with a limit of 20 never empties unless 80 can leave at tick 0.
-pub fn Network.add_node(edit self, supply: Int = 0, waiting_limit: Int? = none) -> Size
-    fails InvalidInput {
+//
+// The supply keeps its `priority` for the whole trip. In directions, of the units that get to a
+// node in the same tick, those of higher priority leave first. They don't pass any that got there
+// sooner, and may be given a slower edge, so priority doesn't promise who is out first.
+pub fn Network.add_node(
+  edit self,
+  supply: Int = 0,
+  waiting_limit: Int? = none,
+  priority: Int = 0,
+) -> Size fails InvalidInput {
   claim fails
     == (supply < 0
       or (waiting_limit is some(n) and n < 0)
+      or priority < 0
       or old @total_supply + supply > Int.max_value())
   claim if fails { identical(self, old self) }
   claim if succeeds {
     result == old @nodes.size
-      and @nodes == old @nodes + [Node { supply, waiting_limit, is_exit: false }]
+      and @nodes == old @nodes + [Node { supply, waiting_limit, is_exit: false, priority }]
   }
 
   claim @edges == old @edges
 
   if supply < 0 { fail :negative_supply(supply) }
   if waiting_limit is some(limit) and limit < 0 { fail :negative_waiting_limit(limit) }
+  if priority < 0 { fail :negative_priority(priority) }
   @total_supply = @total_supply.checked_add(supply) else fail :total_supply_too_large
-  @nodes.push(Node { supply, waiting_limit, is_exit: false })
+  @nodes.push(Node { supply, waiting_limit, is_exit: false, priority })
   @nodes.size - 1
 }
 

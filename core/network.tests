@@ -23,4 +23,23 @@ test "a bad number is refused, and changes nothing" {
   expect network == before
 }
 
+test "a node's priority is 0 unless it's given" {
+  var network = Network.new()
+  _ = network.add_node(3, 5)
+  _ = network.add_node(priority: 7)
+  _ = network.add_exit()
+  expect network.nodes.map(node => node.priority) == [0, 7, 0]
+  expect network.nodes[0] == Node { supply: 3, waiting_limit: 5, is_exit: false }
+}
+
+test "a negative priority is refused, and takes up no supply or number" {
+  var network = Network.new()
+  _ = network.add_node(supply: 2)
+  before = network
+  expect network.add_node(supply: 4, priority: -1) fails :negative_priority(-1)
+  expect network == before and network.total_supply == 2
+  expect network.add_node(supply: 4) == 1
+}
+
+expect "{InvalidInput.negative_priority(-1)}" == "a priority can't be negative, but this one is -1"
 expect "{InvalidInput.unknown_node(9)}" == "the network has no node 9"

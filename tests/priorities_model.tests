@@ -1,9 +1,11 @@
 // Holds priorities to what they mustn't change, on random networks.
 
 import codec
-import quickest { Network, give_directions }
+import quickest { Network, give_directions, solve }
 import random
 import sha256
+import ./stewards { check_groups, check_routes }
+import ./venues { directions_for, with_priorities }
 import ./directions_model { mostly_instant_network }
 import ./model { crowded_network, random_network }
 
@@ -15,6 +17,9 @@ fn network_of_any_kind(edit rng: random.Rng) -> Network {
   }
 }
 
+// There are only a few, so that ties are common.
+fn any_priority(edit rng: random.Rng) -> Int { [0, 1, 2, Int.max_value()][rng.below(4)] }
+
 // The other tests let a tie go either way. This fingerprint pins the ties too, and was taken before
 // there were priorities.
 test "directions are exactly what they were before there were priorities" {
@@ -25,4 +30,36 @@ test "directions are exactly what they were before there were priorities" {
   }
 
   expect codec.hex(answers.digest()[..8]) == "fd0f7b78ee2215e6"
+}
+
+test "if all units have the same priority, directions are exactly those with no priorities" {
+  var rng = random.new(u64(each(0..10)))
+  for _ in 0..50 {
+    plain = network_of_any_kind(edit rng)
+    shared_by_all = any_priority(edit rng)
+    priorities =
+      plain.nodes.map(node => if node.supply > 0 { shared_by_all } else { any_priority(edit rng) })
+    expect give_directions(with_priorities(plain, priorities), 100) == give_directions(plain, 100)
+  }
+}
+
+test "priorities change nothing but the groups and routes" {
+  var rng = random.new(u64(each(0..20)))
+  for _ in 0..100 {
+    plain = network_of_any_kind(edit rng)
+    network = with_priorities(plain, plain.nodes.map(_ => any_priority(edit rng)))
+    horizon_limit = rng.below(100)
+    expect solve(network, horizon_limit) == solve(plain, horizon_limit)
+    match give_directions(plain, horizon_limit) {
+      :finished(expected) => {
+        found = directions_for(network, horizon_limit)
+        expect found.schedule == expected.schedule and found.bottleneck == expected.bottleneck
+        check_groups(network, found)
+        check_routes(found)
+      }
+      :horizon_reached(expected) => {
+        expect give_directions(network, horizon_limit) == :horizon_reached(expected)
+      }
+    }
+  }
 }

@@ -17,6 +17,24 @@ pub fn venue(rooms: [(Int, Int?)], edges: [(Int, Int, Int, Int)]) -> Network {
   network
 }
 
+// The same network, with these priorities on its first nodes. An exit's is ignored.
+pub fn with_priorities(plain: Network, priorities: [Int]) -> Network {
+  var network = Network.new()
+  for node, place in plain.nodes {
+    if place.is_exit {
+      _ = network.add_exit()
+    } else {
+      _ = network.add_node(place.supply, place.waiting_limit, priorities.get(node) else 0)
+    }
+  }
+
+  for edge in plain.edges {
+    _ = network.add_edge(edge.from, edge.to, edge.transit, edge.capacity)
+  }
+
+  network
+}
+
 pub fn travel_and_crossings(network: Network, schedule: Schedule) -> (Int, Int) {
   var travel = 0, crossings = 0
   for row in schedule.departures {

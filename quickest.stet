@@ -42,7 +42,8 @@ pub type Outcome = finished(Plan) | horizon_reached(Bottleneck)
 pub data Directions {
   schedule: Schedule,
   bottleneck: Bottleneck?,
-  // In order of `start`, then of `out_at`, then of `steps`. Every node is first come, first served.
+  // In order of `start`, then of `out_at`, then of `steps`. Every node is first come, first served,
+  // and of those that get there in the same tick, the higher priority leaves first.
   groups: List<Group>,
   // In order of `start`, then most units first, then in order of `edges`.
   routes: List<Route>,

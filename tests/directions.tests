@@ -1,13 +1,8 @@
 // Directions for small networks, whose answers were worked out by hand.
 
-import quickest { FullEdge, Group, Network, Route, Step, Ticks, give_directions }
+import quickest { FullEdge, Network, Route, Ticks, give_directions }
 import ./stewards { check_groups, check_routes }
-import ./venues { directions_for, travel_and_crossings, venue }
-
-// A step is (edge, tick).
-fn group(start: Size, units: Int, steps: [(Size, Size)], exit: Size, out_at: Int) -> Group {
-  Group { start, units, steps: steps.map(((edge, tick)) => Step { edge, tick }), exit, out_at }
-}
+import ./venues { directions_for, group, travel_and_crossings, venue }
 
 test "nobody is sent to the side room and back" {
   network = venue(

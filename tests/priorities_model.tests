@@ -1,4 +1,4 @@
-// Holds priorities to what they mustn't change, on random networks.
+// Holds priorities to their rules, on random networks.
 
 import codec
 import quickest { Network, give_directions, solve }
@@ -43,7 +43,7 @@ test "if all units have the same priority, directions are exactly those with no 
   }
 }
 
-test "priorities change nothing but the groups and routes" {
+test "priorities are followed, and change nothing but the groups and routes" {
   var rng = random.new(u64(each(0..20)))
   for _ in 0..100 {
     plain = network_of_any_kind(edit rng)

@@ -3,7 +3,7 @@
 import quickest { Directions, Group, Network, Route }
 
 // A group's time at one node. A node's own supply got there at tick -1.
-type Stay { arrived: Int, left: Int }
+type Stay { arrived: Int, left: Int, priority: Int }
 
 pub fn check_groups(network: Network, directions: Directions) {
   var unplaced = network.nodes.map(node => node.supply)
@@ -13,12 +13,13 @@ pub fn check_groups(network: Network, directions: Directions) {
     expect group.units > 0
     unplaced[group.start] -= group.units
 
+    priority = network.nodes[group.start].priority
     var node = group.start, arrived = -1
     for step in group.steps {
       link = network.edges[step.edge]
       expect link.from == node and step.tick >= arrived
       departures[step.tick][step.edge] += group.units
-      stays[node].push(Stay { arrived, left: step.tick })
+      stays[node].push(Stay { arrived, left: step.tick, priority })
       node = link.to
       arrived = step.tick + link.transit
     }
@@ -32,10 +33,15 @@ pub fn check_groups(network: Network, directions: Directions) {
     expect queue.all(
       one => queue.all(other => one.arrived >= other.arrived or one.left <= other.left)
     )
+    expect not queue.any(one => queue.any(other => is_passed_over(one, other)))
   }
 
   expect Set.of(directions.groups.map(group => group.steps)).size == directions.groups.size
   expect directions.groups.map(group_order).is_sorted()
+}
+
+fn is_passed_over(one: Stay, other: Stay) -> Bool {
+  one.priority > other.priority and one.arrived <= other.arrived and one.left > other.left
 }
 
 fn group_order(group: Group) -> List<Int> {

@@ -1,6 +1,6 @@
 // Networks and measures that the tests of directions share.
 
-import quickest { Directions, Network, Schedule, give_directions }
+import quickest { Directions, Group, Network, Schedule, Step, give_directions }
 
 pub fn directions_for(network: Network, horizon_limit: Int = 1000) -> Directions {
   :finished(directions) = give_directions(network, horizon_limit) else panic("it didn't finish")
@@ -33,6 +33,11 @@ pub fn with_priorities(plain: Network, priorities: [Int]) -> Network {
   }
 
   network
+}
+
+// A step is (edge, tick).
+pub fn group(start: Size, units: Int, steps: [(Size, Size)], exit: Size, out_at: Int) -> Group {
+  Group { start, units, steps: steps.map(((edge, tick)) => Step { edge, tick }), exit, out_at }
 }
 
 pub fn travel_and_crossings(network: Network, schedule: Schedule) -> (Int, Int) {

@@ -1,0 +1,85 @@
+// Directions for small networks with priorities, whose answers were worked out by hand.
+
+import quickest { FullEdge, Network, Ticks, give_directions, solve }
+import ./venues { directions_for, group, venue, with_priorities }
+
+// Both rooms have to empty at once, into a hall with a door for one.
+fn ward_and_office() -> Network {
+  venue([(2, 0), (2, 0), (0, none)], [(0, 2, 1, 2), (1, 2, 1, 2), (2, 3, 1, 1)])
+}
+
+test "the ward goes first" {
+  found = directions_for(with_priorities(ward_and_office(), [1]))
+  expect found.groups == [
+    group(start: 0, units: 1, [(0, 0), (2, 1)], exit: 3, out_at: 2),
+    group(start: 0, units: 1, [(0, 0), (2, 2)], exit: 3, out_at: 3),
+    group(start: 1, units: 1, [(1, 0), (2, 3)], exit: 3, out_at: 4),
+    group(start: 1, units: 1, [(1, 0), (2, 4)], exit: 3, out_at: 5),
+  ]
+  expect found.routes.map(route => route.last_out) == [3, 5]
+  expect directions_for(ward_and_office()).routes.map(route => route.last_out) == [5, 3]
+}
+
+test "the office shares the door with the last of the ward" {
+  network = venue([(3, 0), (3, 0), (0, none)], [(0, 2, 1, 3), (1, 2, 1, 3), (2, 3, 1, 2)])
+  expect directions_for(with_priorities(network, [1])).groups == [
+    group(start: 0, units: 2, [(0, 0), (2, 1)], exit: 3, out_at: 2),
+    group(start: 0, units: 1, [(0, 0), (2, 2)], exit: 3, out_at: 3),
+    group(start: 1, units: 1, [(1, 0), (2, 2)], exit: 3, out_at: 3),
+    group(start: 1, units: 2, [(1, 0), (2, 3)], exit: 3, out_at: 4),
+  ]
+}
+
+test "three priorities take their turns, though their edges take no time" {
+  network = venue(
+    [(1, 0), (1, 0), (1, 0), (0, none)],
+    [(0, 3, 0, 1), (1, 3, 0, 1), (2, 3, 0, 1), (3, 4, 1, 1)],
+  )
+  expect directions_for(with_priorities(network, [1, Int.max_value()])).groups == [
+    group(start: 0, units: 1, [(0, 0), (3, 1)], exit: 4, out_at: 2),
+    group(start: 1, units: 1, [(1, 0), (3, 0)], exit: 4, out_at: 1),
+    group(start: 2, units: 1, [(2, 0), (3, 2)], exit: 4, out_at: 3),
+  ]
+}
+
+test "a priority lasts the whole trip" {
+  network = venue(
+    [(1, 0), (1, 0), (0, 0), (0, none)],
+    [(0, 2, 1, 1), (1, 2, 1, 1), (2, 3, 2, 2), (3, 4, 1, 1)],
+  )
+  expect directions_for(with_priorities(network, [1, 0, 9])).groups == [
+    group(start: 0, units: 1, [(0, 0), (2, 1), (3, 3)], exit: 4, out_at: 4),
+    group(start: 1, units: 1, [(1, 0), (2, 1), (3, 4)], exit: 4, out_at: 5),
+  ]
+}
+
+test "equal priorities are the same as none" {
+  expect directions_for(with_priorities(ward_and_office(), [5, 5]))
+    == directions_for(ward_and_office())
+}
+
+test "a priority doesn't clear the ward if time runs out" {
+  network = with_priorities(ward_and_office(), [1])
+  :horizon_reached(found) = solve(network, 4) else panic("it finished")
+  expect found.at_most == 3 and found.held_nodes == [0, 1]
+  expect found.full_edges == [FullEdge { edge: 2, ticks: Ticks { first: 1, last: 3 } }]
+  expect give_directions(network, 4) == :horizon_reached(found)
+}
+
+// This test and the next follow from the open question in NOTES.md.
+test "a ward that gets to the hall a tick after the office doesn't jump the queue" {
+  network = venue([(1, 0), (2, 0), (0, none)], [(0, 2, 2, 1), (1, 2, 1, 2), (2, 3, 1, 1)])
+  expect directions_for(with_priorities(network, [1])).groups == [
+    group(start: 0, units: 1, [(0, 0), (2, 3)], exit: 3, out_at: 4),
+    group(start: 1, units: 1, [(1, 0), (2, 1)], exit: 3, out_at: 2),
+    group(start: 1, units: 1, [(1, 0), (2, 2)], exit: 3, out_at: 3),
+  ]
+}
+
+test "a node's own supply leaves before more urgent units that get there at tick 0" {
+  network = venue([(1, 0), (1, none)], [(0, 1, 0, 1), (1, 2, 1, 1)])
+  expect directions_for(with_priorities(network, [1])).groups == [
+    group(start: 0, units: 1, [(0, 0), (1, 1)], exit: 2, out_at: 2),
+    group(start: 1, units: 1, [(1, 0)], exit: 2, out_at: 1),
+  ]
+}

@@ -72,14 +72,41 @@ spec fn waits_its_turn(network: Network, late: Group, early: Group) -> Bool {
   }
 }
 
+pub spec fn follows_priorities(network: Network, groups: [Group]) -> Bool {
+  every one in groups {
+    every other in groups {
+      if priority_of(network, one) < priority_of(network, other) { gives_way(network, one, other) }
+    }
+  }
+}
+
+spec fn priority_of(network: Network, group: Group) -> Int {
+  network.nodes.get(group.start)?.priority else 0
+}
+
+// Wherever `group` got to a node in the same tick as `urgent`, it doesn't leave in an earlier one.
+spec fn gives_way(network: Network, group: Group, urgent: Group) -> Bool {
+  every at, step in group.steps {
+    every urgent_at, urgent_step in urgent.steps {
+      if node_after(network, group, at) == node_after(network, urgent, urgent_at)
+          and tick_after(network, group, at) == tick_after(network, urgent, urgent_at) {
+        step.tick >= urgent_step.tick
+      }
+    }
+  }
+}
+
 // It panics on a node, an edge or a tick that doesn't exist.
 pub fn check_groups(network: Network, timetable: [List<Int>], groups: [Group]) -> Bool {
-  claim if result { are_true_groups(network, timetable, groups) }
+  claim if result {
+    are_true_groups(network, timetable, groups) and follows_priorities(network, groups)
+  }
 
   groups.all(group => check_trip(network, group))
     and check_supplies(network, groups)
     and check_departures(timetable, groups)
     and check_queues(network, timetable.size, groups)
+    and check_priorities(network, timetable.size, groups)
 }
 
 fn check_trip(network: Network, group: Group) -> Bool {
@@ -270,4 +297,57 @@ fn carry_forward(edit row: List<Int>) {
     latest = max(latest, row[tick])
     row[tick] = latest
   }
+}
+
+// Goes through the groups, most urgent first. `last_left[node][tick + 1]` is when the last unit
+// leaves, of those that got to the node in that tick and are more urgent than the group in hand.
+fn check_priorities(network: Network, ticks: Size, groups: [Group]) -> Bool {
+  claim if result { follows_priorities(network, groups) }
+
+  priorities = groups.map(group => network.nodes[group.start].priority)
+  ranked = List.filled_by(groups.size, at => at).sorted_by(at => -priorities[at])
+  var last_left = List.filled(network.nodes.size, List.filled(ticks + 1, 0)), noted = 0
+  prove every at in 0..groups.size { ranked.has(at) }
+  for rank, at in ranked {
+    invariant noted <= ranked.size
+      and every urgent in ranked[..noted] { are_stays_noted(network, last_left, groups[urgent]) }
+    invariant every done in ranked[..rank] {
+      every urgent in ranked {
+        if priorities[done] < priorities[urgent] {
+          gives_way(network, groups[done], groups[urgent])
+        }
+      }
+    }
+
+    while priorities[ranked[noted]] > priorities[at] {
+      invariant noted <= ranked.size
+        and every urgent in ranked[..noted] { are_stays_noted(network, last_left, groups[urgent]) }
+
+      note_stays(network, edit last_left, groups[ranked[noted]])
+      noted += 1
+    }
+
+    if not check_gives_way(network, last_left, groups[at]) { return false }
+  }
+
+  true
+}
+
+fn check_gives_way(network: Network, last_left: [List<Int>], group: Group) -> Bool {
+  claim if result {
+    every urgent: Group {
+      if are_stays_noted(network, last_left, urgent) { gives_way(network, group, urgent) }
+    }
+  }
+
+  for at in 0..group.steps.size {
+    stay = stay_before(network, group, at)
+    if stay.left < last_left[stay.node][stay.arrived + 1] { return false }
+  }
+
+  true
+}
+
+spec fn are_stays_noted(network: Network, last_left: [List<Int>], group: Group) -> Bool {
+  every at in 0..group.steps.size { is_noted(network, last_left, group, at) }
 }

@@ -1,5 +1,6 @@
 // Times `solve` on large networks of several shapes. To run just one, pass its name. To time
-// `give_directions` on it, pass `directions` after that.
+// `give_directions` on it, pass `directions` after that, and then `priorities` to give each node a
+// random one.
 
 import quickest { Network, give_directions, solve }
 import random
@@ -83,6 +84,23 @@ fn star(rooms: Int) -> Network {
   network
 }
 
+fn with_random_priorities(plain: Network) -> Network {
+  var network = Network.new(), rng = random.new(3)
+  for node in plain.nodes {
+    if node.is_exit {
+      _ = network.add_exit()
+    } else {
+      _ = network.add_node(node.supply, node.waiting_limit, priority: rng.below(1_000_000))
+    }
+  }
+
+  for edge in plain.edges {
+    _ = network.add_edge(edge.from, edge.to, edge.transit, edge.capacity)
+  }
+
+  network
+}
+
 fn finish_of(network: Network, with_directions: Bool) -> Int {
   horizon_limit = 10_000_000
   if with_directions {
@@ -94,10 +112,11 @@ fn finish_of(network: Network, with_directions: Bool) -> Int {
   plan.schedule.finish
 }
 
-fn time(name: Str, network: Network) {
+fn time(name: Str, plain: Network) {
   if Env.args() is [only, ..] and only != name { return }
+  network = if Env.args() is [_, _, "priorities"] { with_random_priorities(plain) } else { plain }
   start = Clock.monotonic()
-  finish = finish_of(network, with_directions: Env.args() is [_, "directions"])
+  finish = finish_of(network, with_directions: Env.args() is [_, "directions", ..])
   size = "{network.nodes.size} nodes, {network.edges.size} edges, {network.total_supply} units"
   Console.print("{name}: {size}, {finish} ticks, in {Clock.monotonic() - start}")
 }

@@ -4,6 +4,7 @@
 import quickest { Network, give_directions, solve }
 import random
 import tasks
+import ./venues { with_priorities }
 
 // Returns the finish, and fails if the search needs more than 500 bytes for each copy of a node or
 // an edge, plus a megabyte.
@@ -71,6 +72,15 @@ test "directions through funnels fit in memory" {
   (size, ticks) = each((1, 2000), (3, 700), (30, 70), (300, 7), (1000, 2))
   var rng = random.new(u64(each(0..3)))
   check_memory_of_directions(funnel(edit rng, size, ticks), Int.max_value())
+}
+
+test "directions fit in memory if every room has its own priority" {
+  set_time_limit(120s)
+  (size, ticks) = each((1, 2000), (3, 700), (30, 70), (300, 7), (1000, 2))
+  var rng = random.new(0)
+  plain = funnel(edit rng, size, ticks)
+  network = with_priorities(plain, plain.nodes.map(_ => rng.below(1_000_000)))
+  check_memory_of_directions(network, Int.max_value())
 }
 
 // There's just one group, so nearly all that's allowed is for the search.

@@ -44,6 +44,7 @@ demo/main.stet clears a theater and prints its whole schedule, and its routes. B
 - An edge goes one way. Up to `capacity` units can set out in each tick. They arrive `transit` ticks later, which may be 0, and can go on in that same tick.
 - A `waiting_limit` is how many units may stay at a node from one tick to the next, **including its own supply**. Units that pass straight through don't count. By default there's no limit.
 - **Warning: a node that starts over its waiting limit has to shed the excess at once.** A room of 100 with a limit of 20 never empties unless 80 can leave at tick 0. If its own crowd may stay, give it a limit of at least its supply.
+- A `priority` says how urgent a node's supply is, and higher is more urgent. By default it's 0. It only matters to [directions](#priorities).
 - An exit takes any number of units, and none comes back.
 - A negative number, an unknown node, or supplies that overflow an Int fail with `InvalidInput`.
 
@@ -101,6 +102,16 @@ Every node is first come, first served: no unit leaves it in an earlier tick tha
 
 Routes are in order of `start`, then most units first, then of their edges.
 
+### Priorities
+To put a ward ahead of an office, add it with `network.add_node(supply: 2, priority: 1)`. A unit keeps the priority of its starting node for its whole trip, so a priority on a node with no supply does nothing. Of the units that get to a node in the same tick, none leaves in an earlier tick than one of higher priority.
+
+**Warning: a priority doesn't promise who is out first.**
+- Nobody jumps a queue. An urgent unit still waits behind those that got to a node in an earlier tick, and behind the node's own supply.
+- Among units that leave a node in the same tick, priority doesn't say who takes which edge. An urgent unit may get the slower one.
+- Only the groups and routes can change. The schedule and the bottleneck stay as they are, so if the schedule empties the office before the ward sets out, a priority won't alter that.
+
+If all units have the same priority, the directions are exactly those with no priorities.
+
 ## Speed
 The search adds a copy of the network for each tick, and stops at the finish, at the horizon limit, or once it finds that more ticks can't help. Memory grows with (nodes + edges) × ticks, so use the horizon limit to bound it. Ticks in which units only travel count too. Directions keep that bound, apart from the groups and routes themselves. These rough times are from bench/main.stet, which peaks at about 460 MB for `solve`.
 
@@ -116,7 +127,7 @@ The search adds a copy of the network for each tick, and stops at the finish, at
 
 The last three are the slow kinds. When units wait a long time on their way, the time grows with the square of the ticks. That can happen wherever two supplies share a route, even with no waiting limits. It can also grow with the square of the edges that meet at one node.
 
-`give_directions` runs `solve`, and then a second search, which takes far longer where there are many routes of different lengths to choose from. A stadium of 64 sections of 900, over 846 ticks, takes about a second.
+`give_directions` runs `solve`, and then a second search, which takes far longer where there are many routes of different lengths to choose from. A stadium of 64 sections of 900, over 846 ticks, takes about a second. Priorities make little difference to the time.
 
 ## What's proved and tested
 ### `solve`
@@ -148,7 +159,8 @@ The last three are the slow kinds. When units wait a long time on their way, the
 - The schedule has the same finish and arrival curve as `solve`'s. It exceeds no capacity or waiting limit, gets everything out, and sends nothing round a loop that takes no time. Its counts follow from its departures, and add up to the supply at every tick.
 - No timetable that keeps the limits and has that curve has less travel, or as much travel and fewer crossings.
 - Each node's groups add up to its supply. Each group's steps lead from its node to its exit, none sets out before the group has arrived, and the last ends at `out_at`. Together the groups make exactly the schedule's departures.
-- Nobody jumps a queue.
+- Nobody jumps a queue, whatever their priority.
+- Of the units that get to a node in the same tick, none leaves in an earlier tick than one whose starting node has a higher priority.
 
 **Proved** of every call that doesn't panic:
 - It fails just when the horizon limit is negative. It reaches the limit just when `solve` does, and always has the same bottleneck.
@@ -158,5 +170,7 @@ The last three are the slow kinds. When units wait a long time on their way, the
 - It ends, and its checks pass, so that every network gets an answer. That includes supplies that fill an Int.
 - No two groups have the same steps, and the groups and routes are in order.
 - The same network always gives the same directions, and a refusal gives the right case of `InvalidInput`.
+- Priorities change no schedule, no bottleneck and no answer of `solve`.
+- If all units have the same priority, the directions are those with none. Those match a fingerprint of 600 networks' directions from before there were priorities.
 - Memory keeps the bound for `solve`. tests/memory.tests adds 200 bytes for each group and route, and 50 for each of their steps and edges.
-- test/stadium.stet gives directions for the stadium within a minute.
+- test/stadium.stet gives directions for the stadium within a minute, with priorities and without.

@@ -309,6 +309,7 @@ fn check_priorities(network: Network, ticks: Size, groups: [Group]) -> Bool {
   var last_left = List.filled(network.nodes.size, List.filled(ticks + 1, 0)), noted = 0
   prove every at in 0..groups.size { ranked.has(at) }
   for rank, at in ranked {
+    // The first `noted` groups are in the table, and those done give way to all that outrank them.
     invariant noted <= ranked.size
       and every urgent in ranked[..noted] { are_stays_noted(network, last_left, groups[urgent]) }
     invariant every done in ranked[..rank] {

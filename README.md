@@ -130,19 +130,20 @@ The last three are the slow kinds. When units wait a long time on their way, the
 `give_directions` runs `solve`, and then a second search, which takes far longer where there are many routes of different lengths to choose from. A stadium of 64 sections of 900, over 846 ticks, takes about a second. Priorities make little difference to the time.
 
 ## What's proved and tested
+No proof here says how much time or memory a call takes, and all of them suppose that neither runs out. They also rest on the definitions being what you mean. core/rules.stet defines a schedule and its limits, and is tested against a model that doesn't use it. Bottlenecks, groups and routes are defined in core/bottleneck.stet, core/trips.stet and core/routes.stet.
+
 ### `solve`
-**Proved** for every network and horizon limit. The claims are at the top of `solve`, and core/rules.stet says what a timetable, its limits and a route are.
-- `solve` ends with an answer, and only fails if the horizon limit is negative. It doesn't panic, unless one call runs 2^63 searches.
-- A schedule exceeds no capacity or waiting limit, and gets everything out. Its counts follow from its departures, and add up to the supply at every tick.
-- No timetable that keeps the limits finishes sooner, or has more units out at any tick. If the horizon limit was reached, none finishes within it.
-- Nothing is sent round a loop that takes no time. Taking such loops out only lowers departures that take no time, and leaves every node with the same units at every tick.
-- A bottleneck's `at_most` is less than the supply, and is exactly the most that could be out by its horizon if the units left behind took up no room. If it `holds_forever`, no later tick has more. A plan has just that many out in the tick before its finish.
-- Every route that takes a held node's supply out by the horizon, or at any time if it `holds_forever`, uses a full edge or node in one of its listed ticks. Those limits and the cleared supplies add up to `at_most`. Each node with a supply is either cleared or held.
-- Exactly the inputs listed above are refused, and a refusal leaves the network as it was.
+**Proved** for every network and horizon limit. The claims are at the top of `solve`, and in core/network.stet.
+- A node or an edge is refused just when it has a negative number, names an unknown node, or makes the supplies overflow an Int. A refusal leaves the network as it was.
+- `solve` ends with an answer, and only fails if the horizon limit is negative. It doesn't panic, unless one call runs 2^63 searches, which would take centuries.
+- The schedule exceeds no capacity or waiting limit, and gets everything out. Its counts follow from its departures, and add up to the supply at every tick.
+- No other schedule that keeps the limits finishes sooner, or has more units out at any tick. If the horizon limit was reached, none finishes within it.
+- Nothing is sent round a loop that takes no time.
+- A bottleneck's `at_most` is less than the supply, and no schedule has more out by its `horizon`, or ever if it `holds_forever`.
+- A plan has exactly `at_most` out in the tick before its finish. If the horizon limit was reached, that many could get out if the rest took up no room. With the rest in the way, it may be fewer.
+- Every way out from a held node by the `horizon`, or at any time if it `holds_forever`, uses a full edge or node in one of its listed ticks. Those limits and the cleared supplies add up to `at_most`. Each node with a supply is either cleared or held.
 
-**Where the proofs stop.** They suppose that memory and time don't run out, and say nothing about how much of either a call takes. They also rest on core/rules.stet being what you mean, which is tested against a model that doesn't use it.
-
-**Checked on every call.** `solve` also plays its timetable and measures its cut, and would panic if either were wrong. It's proved that neither is.
+`solve` also checks its schedule and its bottleneck on every call, and it's proved that those checks pass.
 
 **Only tested,** mostly against a plain maximum flow on thousands of random networks of up to about 50 nodes:
 - The search stops early when more ticks can't help, and then says `holds_forever`. The proof would let it run on to the horizon limit.
@@ -152,15 +153,15 @@ The last three are the slow kinds. When units wait a long time on their way, the
 - The same network always gives the same answer.
 - A refusal gives the right case of `InvalidInput`.
 - Memory grows with (nodes + edges) × ticks. tests/memory.tests allows 500 bytes for each, and a megabyte besides.
-- Large networks are practical. test/large.stet solves one of 10,000 nodes and one of 833,000 ticks, within 20 s each. No test holds `solve` to the times above.
+- test/large.stet solves one network of 10,000 nodes and one of 833,000 ticks, within 20 s each. Much smaller ones of other shapes can take minutes, and no test holds `solve` to the times above.
 
 ### `give_directions`
-**Checked on every call.** Its search for the least travel isn't proved, and nor is the forming of groups. So it checks both, and would panic if either were wrong. It's proved that whatever passes the checks keeps these rules, in the terms of core/rules.stet and core/trips.stet:
+**Checked on every call.** Its search for the least travel isn't proved, and nor is the forming of groups. So it checks both, and would panic if either were wrong. It's proved that any directions that it returns keep these rules:
 - The schedule has the same finish and arrival curve as `solve`'s. It exceeds no capacity or waiting limit, gets everything out, and sends nothing round a loop that takes no time. Its counts follow from its departures, and add up to the supply at every tick.
-- No timetable that keeps the limits and has that curve has less travel, or as much travel and fewer crossings.
+- No other schedule that keeps the limits and has that curve has less travel, or as much travel and fewer crossings.
 - Each node's groups add up to its supply. Each group's steps lead from its node to its exit, none sets out before the group has arrived, and the last ends at `out_at`. Together the groups make exactly the schedule's departures.
-- Nobody jumps a queue, whatever their priority.
-- Of the units that get to a node in the same tick, none leaves in an earlier tick than one whose starting node has a higher priority.
+- Nobody jumps a queue: no unit leaves a node in an earlier tick than one that got there sooner, whatever their priorities.
+- Of the units that get to a node in the same tick, none leaves in an earlier tick than one whose starting node has a higher priority. That doesn't promise that an urgent unit is out first, or even as soon as it would be with no priority.
 
 **Proved** of every call that doesn't panic:
 - It fails just when the horizon limit is negative. It reaches the limit just when `solve` does, and always has the same bottleneck.

@@ -83,3 +83,52 @@ test "a node's own supply leaves before more urgent units that get there at tick
     group(start: 1, units: 1, [(1, 0)], exit: 2, out_at: 1),
   ]
 }
+
+test "the ward gets the near door, whichever door is added first" {
+  (first, second, near, far) = each((1, 30, 2, 3), (30, 1, 3, 2))
+  network = venue(
+    [(10, 0), (10, 0), (0, 0)],
+    [(0, 2, 1, 10), (1, 2, 1, 10), (2, 3, first, 10), (2, 3, second, 10)],
+  )
+  expect directions_for(with_priorities(network, [1])).groups == [
+    group(start: 0, units: 10, [(0, 0), (near, 1)], exit: 3, out_at: 2),
+    group(start: 1, units: 10, [(1, 0), (far, 1)], exit: 3, out_at: 31),
+  ]
+}
+
+test "the whole way out counts, and then its edges, but not a closed door" {
+  network = venue(
+    [(1, 0), (1, 0), (1, 0), (0, 0), (0, 0), (0, 0)],
+    [
+      (0, 3, 1, 1),
+      (1, 3, 1, 1),
+      (2, 3, 1, 1),
+      (3, 6, 3, 1),
+      (3, 4, 2, 1),
+      (4, 6, 1, 1),
+      (3, 5, 1, 1),
+      (5, 6, 9, 1),
+      (5, 6, 0, 0),
+    ],
+  )
+  expect directions_for(with_priorities(network, [2, 1])).groups == [
+    group(start: 0, units: 1, [(0, 0), (3, 1)], exit: 6, out_at: 4),
+    group(start: 1, units: 1, [(1, 0), (4, 1), (5, 3)], exit: 6, out_at: 4),
+    group(start: 2, units: 1, [(2, 0), (6, 1), (7, 2)], exit: 6, out_at: 11),
+  ]
+}
+
+test "the queue says when, and priority says which way" {
+  (first, second, near, far) = each((1, 2, 2, 3), (2, 1, 3, 2))
+  network = venue(
+    [(2, 0), (3, 0), (0, none)],
+    [(0, 2, 2, 2), (1, 2, 1, 3), (2, 3, first, 1), (2, 3, second, 1)],
+  )
+  expect directions_for(with_priorities(network, [1])).groups == [
+    group(start: 0, units: 1, [(0, 0), (near, 2)], exit: 3, out_at: 3),
+    group(start: 0, units: 1, [(0, 0), (near, 3)], exit: 3, out_at: 4),
+    group(start: 1, units: 1, [(1, 0), (near, 1)], exit: 3, out_at: 2),
+    group(start: 1, units: 1, [(1, 0), (far, 1)], exit: 3, out_at: 3),
+    group(start: 1, units: 1, [(1, 0), (far, 2)], exit: 3, out_at: 4),
+  ]
+}

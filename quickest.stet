@@ -18,7 +18,7 @@ import ./core/rules { Attempt, total_delivered }
 import ./core/schedule as schedules
 import ./core/search { out_of_search_numbers }
 import ./core/trim { trim_allows_no_more, trimmed }
-import ./core/trips { are_true_groups, check_groups, follows_priorities }
+import ./core/trips { are_true_groups, check_groups, follows_priorities, spares_the_urgent }
 
 pub type Network = networks.Network
 pub type Node = networks.Node
@@ -184,6 +184,9 @@ pub fn give_directions(network: Network, horizon_limit: Int) -> DirectionsOutcom
 
   // Of the units that get to a node in the same tick, none leaves before one of higher priority.
   claim if succeeds and result is :finished(found) { follows_priorities(network, found.groups) }
+
+  // Of those that leave a node in the same tick, a more urgent one never gets a longer way out.
+  claim if succeeds and result is :finished(found) { spares_the_urgent(network, found.groups) }
 
   // The routes add up to the groups.
   claim if succeeds and result is :finished(found) { are_true_routes(found.groups, found.routes) }

@@ -4,6 +4,7 @@
 import ./groups { Group, Step }
 import ./network { Network }
 import ./rules { is_exit, sent }
+import ./ways { has_no_longer_way }
 
 // Each group makes a real trip, each unit is in one group, the groups make just the timetable's
 // departures, and nobody jumps a queue.
@@ -91,6 +92,29 @@ spec fn gives_way(network: Network, group: Group, urgent: Group) -> Bool {
       if node_after(network, group, at) == node_after(network, urgent, urgent_at)
           and tick_after(network, group, at) == tick_after(network, urgent, urgent_at) {
         step.tick >= urgent_step.tick
+      }
+    }
+  }
+}
+
+// Of the units that leave a node in the same tick, none has a longer way out than a less urgent
+// one.
+pub spec fn spares_the_urgent(network: Network, groups: [Group]) -> Bool {
+  every one in groups {
+    every other in groups {
+      if priority_of(network, one) < priority_of(network, other) {
+        yields_edges(network, one, other)
+      }
+    }
+  }
+}
+
+spec fn yields_edges(network: Network, group: Group, urgent: Group) -> Bool {
+  every at, step in group.steps {
+    every urgent_at, urgent_step in urgent.steps {
+      if node_after(network, group, at) == node_after(network, urgent, urgent_at)
+          and step.tick == urgent_step.tick {
+        has_no_longer_way(network, urgent_step.edge, step.edge)
       }
     }
   }

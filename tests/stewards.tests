@@ -3,12 +3,13 @@
 import quickest { Directions, Group, Network, Route }
 
 // A group's time at one node. A node's own supply got there at tick -1.
-type Stay { arrived: Int, left: Int, priority: Int }
+type Stay { arrived: Int, left: Int, priority: Int, way_out: (Int, Int) }
 
 pub fn check_groups(network: Network, directions: Directions) {
   var unplaced = network.nodes.map(node => node.supply)
   var departures = directions.schedule.departures.map(row => List.filled(row.size, 0))
   var stays = List.filled(network.nodes.size, List<Stay>())
+  shortest = shortest_ways(network)
   for group in directions.groups {
     expect group.units > 0
     unplaced[group.start] -= group.units
@@ -19,7 +20,9 @@ pub fn check_groups(network: Network, directions: Directions) {
       link = network.edges[step.edge]
       expect link.from == node and step.tick >= arrived
       departures[step.tick][step.edge] += group.units
-      stays[node].push(Stay { arrived, left: step.tick, priority })
+      (transit, edges) = shortest[link.to] else panic("the edge leads to no exit")
+      way_out = (link.transit + transit, 1 + edges)
+      stays[node].push(Stay { arrived, left: step.tick, priority, way_out })
       node = link.to
       arrived = step.tick + link.transit
     }
@@ -34,6 +37,7 @@ pub fn check_groups(network: Network, directions: Directions) {
       one => queue.all(other => one.arrived >= other.arrived or one.left <= other.left)
     )
     expect not queue.any(one => queue.any(other => is_passed_over(one, other)))
+    expect not queue.any(one => queue.any(other => is_sent_further(one, other)))
   }
 
   expect Set.of(directions.groups.map(group => group.steps)).size == directions.groups.size
@@ -42,6 +46,25 @@ pub fn check_groups(network: Network, directions: Directions) {
 
 fn is_passed_over(one: Stay, other: Stay) -> Bool {
   one.priority > other.priority and one.arrived <= other.arrived and one.left > other.left
+}
+
+fn is_sent_further(one: Stay, other: Stay) -> Bool {
+  one.priority > other.priority and one.left == other.left and one.way_out > other.way_out
+}
+
+// The transit and the number of edges of the shortest way from each node to an exit.
+fn shortest_ways(network: Network) -> List<(Int, Int)?> {
+  var shortest: List<(Int, Int)?> =
+    network.nodes.map(node => if node.is_exit { (0, 0) } else { none })
+  for _ in network.nodes {
+    for link in network.edges {
+      (transit, edges) = shortest[link.to] else continue
+      way = (link.transit + transit, 1 + edges)
+      if link.capacity > 0 { shortest[link.from] = min(way, shortest[link.from] else way) }
+    }
+  }
+
+  shortest
 }
 
 fn group_order(group: Group) -> List<Int> {

@@ -1,7 +1,7 @@
 # Notes
 
 ## Open questions
-- **Should a more urgent unit overtake those that got to a node in an earlier tick?** For now it doesn't. "Let the ward go first" asks that higher priority go first where units meet, which would break rule 11 if the others were there sooner. The ticket doesn't name that rule, and in all of its cases the units arrive together, so the rule stands. The cost is that a ward which reaches the hall a tick after the office still waits behind it. To allow overtaking, rule 11 would have to hold only among units of equal priority.
+None.
 
 ## Rules that must always hold
 1. No unit is lost or made up: at every tick, those waiting, traveling and delivered add up to the supply.
@@ -14,9 +14,10 @@
 8. Every valid network and horizon limit gets an answer, in memory that grows only with (nodes + edges) × ticks, apart from any groups and routes.
 9. Asking for directions never gets anyone out later or exceeds a limit, and no schedule with that arrival curve has less travel.
 10. Every unit is in exactly one group, whose steps really lead from its node to an exit. Together the groups make exactly the schedule's departures, and the routes add up to the groups.
-11. Nobody jumps a queue.
+11. Nobody jumps a queue, however urgent they are.
 12. Priorities never change the schedule, so just as many are out at every tick.
-13. A network in which all units have the same priority gets exactly the directions that it got before there were priorities.
+13. A network in which all units have the same priority gets exactly the directions that it gets with no priorities.
+14. Of the units that leave a node in the same tick, none takes an edge with a longer way out than one of lower priority does.
 
 ## Other rules
 - A waiting limit counts the node's own supply. The excess has to leave at tick 0, and if it can't, no schedule finishes.
@@ -27,8 +28,8 @@
 - Of the units that got to a node in the same tick, none leaves in an earlier tick than one of higher priority. Those of equal priority may leave in any order.
 - A node's priority is a whole number, 0 unless it's given, and higher is more urgent. A negative one is refused with its number, and leaves the network as it was.
 - A unit keeps the priority of its starting node for its whole trip, so a priority on a node with no supply does nothing.
-- Among units that leave a node in the same tick, priority doesn't say who takes which edge, so it doesn't promise who is out first.
-- Priorities can only change the groups and routes, and don't make directions noticeably slower.
+- An edge's way out is the least total transit from setting out along it to any exit, using no edge of capacity 0. Of two that take as long, the one with fewer edges is shorter. It ignores queues, so priority doesn't promise who is out first.
+- Priorities can only change the groups and routes. They may cost the time of any steps that they add to the groups, but nothing else noticeable.
 - No two groups have the same steps. They're in order of starting node, then of the tick at which they're out, then of their steps, by edge and then tick.
 - There's one route for each list of edges that a group follows. Routes are in order of starting node, then most units first, then of their edges.
 - Directions for a stadium of 64 sections of 900 take a minute at most. Long queues needn't be quicker than they are.

@@ -105,9 +105,11 @@ Routes are in order of `start`, then most units first, then of their edges.
 ### Priorities
 To put a ward ahead of an office, add it with `network.add_node(supply: 2, priority: 1)`. A unit keeps the priority of its starting node for its whole trip, so a priority on a node with no supply does nothing. Of the units that get to a node in the same tick, none leaves in an earlier tick than one of higher priority.
 
+Of the units that leave a node in the same tick, none takes an edge with a longer way out than one of lower priority does. An edge's way out is the least total transit from setting out along it to any exit, ignoring queues and using no edge of capacity 0. Of two that take as long, the one with fewer edges is shorter.
+
 **Warning: a priority doesn't promise who is out first.**
 - Nobody jumps a queue. An urgent unit still waits behind those that got to a node in an earlier tick, and behind the node's own supply.
-- Among units that leave a node in the same tick, priority doesn't say who takes which edge. An urgent unit may get the slower one.
+- A way out is only the best case. The shorter one may have a queue further on, or the schedule may turn off it. And an urgent unit whose turn comes first may have to leave by a slow edge, a tick before a quick one is free.
 - Only the groups and routes can change. The schedule and the bottleneck stay as they are, so if the schedule empties the office before the ward sets out, a priority won't alter that.
 
 If all units have the same priority, the directions are exactly those with no priorities.
@@ -130,7 +132,7 @@ The last three are the slow kinds. When units wait a long time on their way, the
 `give_directions` runs `solve`, and then a second search, which takes far longer where there are many routes of different lengths to choose from. A stadium of 64 sections of 900, over 846 ticks, takes about a second. Priorities make little difference to the time.
 
 ## What's proved and tested
-No proof here says how much time or memory a call takes, and all of them suppose that neither runs out. They also rest on the definitions being what you mean. core/rules.stet defines a schedule and its limits, and is tested against a model that doesn't use it. Bottlenecks, groups and routes are defined in core/bottleneck.stet, core/trips.stet and core/routes.stet.
+No proof here says how much time or memory a call takes, and all of them suppose that neither runs out. They also rest on the definitions being what you mean. core/rules.stet defines a schedule and its limits, and is tested against a model that doesn't use it. Bottlenecks, groups, ways out and routes are defined in core/bottleneck.stet, core/trips.stet, core/ways.stet and core/routes.stet.
 
 ### `solve`
 **Proved** for every network and horizon limit. The claims are at the top of `solve`, and in core/network.stet.
@@ -156,12 +158,13 @@ No proof here says how much time or memory a call takes, and all of them suppose
 - test/large.stet solves one network of 10,000 nodes and one of 833,000 ticks, within 20 s each. Much smaller ones of other shapes can take minutes, and no test holds `solve` to the times above.
 
 ### `give_directions`
-**Checked on every call.** Its search for the least travel isn't proved, and nor is the forming of groups. So it checks both, and would panic if either were wrong. It's proved that any directions that it returns keep these rules:
+**Checked on every call.** Its searches for the least travel and the shortest ways out aren't proved, and nor is the forming of groups. So it checks them, and would panic if any were wrong. It's proved that any directions that it returns keep these rules:
 - The schedule has the same finish and arrival curve as `solve`'s. It exceeds no capacity or waiting limit, gets everything out, and sends nothing round a loop that takes no time. Its counts follow from its departures, and add up to the supply at every tick.
 - No other schedule that keeps the limits and has that curve has less travel, or as much travel and fewer crossings.
 - Each node's groups add up to its supply. Each group's steps lead from its node to its exit, none sets out before the group has arrived, and the last ends at `out_at`. Together the groups make exactly the schedule's departures.
 - Nobody jumps a queue: no unit leaves a node in an earlier tick than one that got there sooner, whatever their priorities.
 - Of the units that get to a node in the same tick, none leaves in an earlier tick than one whose starting node has a higher priority. That doesn't promise that an urgent unit is out first, or even as soon as it would be with no priority.
+- Of the units that leave a node in the same tick, none takes an edge with a longer way out than one of lower priority does.
 
 **Proved** of every call that doesn't panic:
 - It fails just when the horizon limit is negative. It reaches the limit just when `solve` does, and always has the same bottleneck.
@@ -172,6 +175,6 @@ No proof here says how much time or memory a call takes, and all of them suppose
 - No two groups have the same steps, and the groups and routes are in order.
 - The same network always gives the same directions, and a refusal gives the right case of `InvalidInput`.
 - Priorities change no schedule, no bottleneck and no answer of `solve`.
-- If all units have the same priority, the directions are those with none. Those match a fingerprint of 600 networks' directions from before there were priorities.
+- If all units have the same priority, the directions are those with none.
 - Memory keeps the bound for `solve`. tests/memory.tests adds 200 bytes for each group and route, and 50 for each of their steps and edges.
 - test/stadium.stet gives directions for the stadium within a minute, with priorities and without.

@@ -43,7 +43,8 @@ pub data Directions {
   schedule: Schedule,
   bottleneck: Bottleneck?,
   // In order of `start`, then of `out_at`, then of `steps`. Every node is first come, first served,
-  // and of those that get there in the same tick, the higher priority leaves first.
+  // and of those that get there in the same tick, the higher priority leaves first. Of those that
+  // leave in the same tick, it never has a longer way out.
   groups: List<Group>,
   // In order of `start`, then most units first, then in order of `edges`.
   routes: List<Route>,

@@ -1,7 +1,9 @@
 // Follows the units through a schedule, first come first served, to find who goes which way. Of
-// those that get to a node in the same tick, the more urgent go first.
+// those that get to a node in the same tick, the more urgent go first, and of those that leave it
+// in the same tick, the more urgent get the shorter ways out.
 
 import ./network { Network }
+import ./ways { Length, measure_ways_out }
 
 // Setting out along an edge.
 pub data Step { edge: Size, tick: Size }
@@ -29,14 +31,14 @@ fn goes_before(one: Queued, other: Queued) -> Bool {
 type Departure { edge: Size, units: Int }
 
 type Crowd {
-  // The highest priority that any unit has.
-  top_priority: Int,
+  // The length of each edge's way out.
+  ways_out: List<Length>,
   // The parties at each node, ordered by `goes_before`.
   queues: List<Heap<Queued>>,
   next_number: Int = 0,
   // The departures from each node that are still to be made in this tick.
   due: List<List<Departure>>,
-  // Nodes that may be able to make more of those.
+  // Nodes that may be able to make those.
   to_serve: List<Size> = [],
   // The units that have yet to reach each node in this tick, by edges that take no time.
   expected: List<Int>,
@@ -72,7 +74,7 @@ pub fn form_groups(network: Network, timetable: [List<Int>]) -> List<Group> {
 
 fn Crowd.new(network: Network, ticks: Size) -> Crowd {
   var crowd = Crowd {
-    top_priority: 0,
+    ways_out: measure_ways_out(network),
     queues: List.filled(network.nodes.size, Heap<Queued>()),
     due: List.filled(network.nodes.size, []),
     expected: List.filled(network.nodes.size, 0),
@@ -81,7 +83,6 @@ fn Crowd.new(network: Network, ticks: Size) -> Crowd {
 
   for start, place in network.nodes {
     if place.supply > 0 {
-      crowd.top_priority = max(crowd.top_priority, place.priority)
       crowd.join_queue(network, start, Party { start, units: place.supply, steps: [] }, arrived: -1)
     }
   }
@@ -96,43 +97,68 @@ fn Crowd.join_queue(edit self, network: Network, node: Size, take party: Party, 
   @to_serve.push(node)
 }
 
-// The first in a queue is held back while more urgent units could still get there in this tick. So
-// if all units have the same priority, none ever is.
-fn Crowd.is_first_ready(self, node: Size) -> Bool {
-  @queues[node].peek() is some(first) and (@expected[node] == 0 or first.priority == @top_priority)
-}
-
-// Makes a node's departures from the front of its queue. If nobody is ready, more are on their way
-// by edges that take no time, and the node is served again when they get there. Those edges form no
-// loop, so nodes never wait for each other.
+// Makes a node's departures. The queue says who leaves, and their priorities say by which edges.
+//
+// If more units are on their way by edges that take no time, the node is served when they get
+// there. Those edges form no loop, so nodes never wait for each other.
 fn Crowd.serve(edit self, network: Network, tick: Size, node: Size) {
-  while @is_first_ready(node) and @due[node].pop() is some(Departure { edge, units }) {
-    var party = take_front(edit @queues[node], units)
-    if party.units < units {
-      @due[node].push(Departure { edge, units: units - party.units })
-    }
+  if @expected[node] > 0 or @due[node].is_empty() { return }
 
-    party.steps.push(Step { edge, tick })
+  // Parties are taken from the end of this list: the most urgent, and then the first in the queue.
+  var leaving = take_front(edit @queues[node], @due[node].sum(departure => departure.units))
+  leaving.reverse()
+  leaving.sort_by(party => network.nodes[party.start].priority)
 
-    link = network.edges[edge]
-    if link.transit == 0 { @expected[link.to] -= party.units }
-    if network.nodes[link.to].is_exit {
-      Party { start, units: count, steps } = take party
-      @out.push(Group { start, units: count, steps, exit: link.to, out_at: tick + link.transit })
-    } else if link.transit == 0 {
-      @join_queue(network, link.to, party, arrived: tick)
-    } else {
-      @arrivals[tick + link.transit].push((link.to, party))
+  var departures = replace(edit @due[node], [])
+  departures.sort_by(departure => @ways_out[departure.edge])
+  for departure in departures {
+    var room = departure.units
+    while room > 0 {
+      var party = leaving.pop() else panic("there's a unit for each departure")
+      if party.units > room {
+        leaving.push(Party { ..party, units: party.units - room })
+        party.units = room
+      }
+
+      room -= party.units
+      @set_out(network, party, Step { edge: departure.edge, tick })
     }
   }
 }
 
-// Takes the first party, or just `most` of its units. Those that stay keep their place.
-fn take_front(edit queue: Heap<Queued>, most: Int) -> Party {
-  var first = queue.pop(goes_before) else panic("the queue has a party")
-  if first.party.units <= most { return first.party }
-  leaving = Party { ..first.party, units: most }
-  first.party.units -= most
-  queue.push(first, goes_before)
-  leaving
+fn Crowd.set_out(edit self, network: Network, take party: Party, step: Step) {
+  party.steps.push(step)
+
+  link = network.edges[step.edge]
+  arrival = step.tick + link.transit
+  if link.transit == 0 { @expected[link.to] -= party.units }
+  if network.nodes[link.to].is_exit {
+    Party { start, units, steps } = take party
+    @out.push(Group { start, units, steps, exit: link.to, out_at: arrival })
+  } else if link.transit == 0 {
+    @join_queue(network, link.to, party, arrived: arrival)
+  } else {
+    @arrivals[arrival].push((link.to, party))
+  }
+}
+
+// Takes this many units from the front of a queue. Those of a party that stay keep their place.
+fn take_front(edit queue: Heap<Queued>, units: Int) -> List<Party> {
+  var taken = List<Party>(), wanted = units
+  while wanted > 0 {
+    var first = queue.pop(goes_before) else panic("the queue has enough units")
+    if first.party.units > wanted {
+      taken.push(Party { ..first.party, units: wanted })
+      first.party.units -= wanted
+      queue.push(first, goes_before)
+      break
+    }
+
+    wanted -= first.party.units
+    taken.push(take first.party)
+  }
+
+  // Otherwise a crowd would leave room for itself in every queue along its way.
+  if queue.size < taken.size { queue.shrink_to_fit() }
+  taken
 }

@@ -59,8 +59,9 @@ pub fn Network.new() -> Network {
 // So a room of 100 with a limit of 20 never empties unless 80 can leave at tick 0.
 //
 // The supply keeps its `priority` for the whole trip. In directions, of the units that get to a
-// node in the same tick, those of higher priority leave first. They don't pass any that got there
-// sooner, and may be given a slower edge, so priority doesn't promise who is out first.
+// node in the same tick, those of higher priority leave first, and of those that leave in the same
+// tick, they get the shorter ways out. They don't pass any that got there sooner, and a shorter way
+// may have a longer queue, so priority doesn't promise who is out first.
 pub fn Network.add_node(
   edit self,
   supply: Int = 0,

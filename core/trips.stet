@@ -4,7 +4,7 @@
 import ./groups { Group, Step }
 import ./network { Network }
 import ./rules { is_exit, sent }
-import ./ways { has_no_longer_way }
+import ./ways { Length, are_in_order_of_ways, has_no_longer_way, measure_ways_out }
 
 // Each group makes a real trip, each unit is in one group, the groups make just the timetable's
 // departures, and nobody jumps a queue.
@@ -123,7 +123,9 @@ spec fn yields_edges(network: Network, group: Group, urgent: Group) -> Bool {
 // It panics on a node, an edge or a tick that doesn't exist.
 pub fn check_groups(network: Network, timetable: [List<Int>], groups: [Group]) -> Bool {
   claim if result {
-    are_true_groups(network, timetable, groups) and follows_priorities(network, groups)
+    are_true_groups(network, timetable, groups)
+      and follows_priorities(network, groups)
+      and spares_the_urgent(network, groups)
   }
 
   groups.all(group => check_trip(network, group))
@@ -131,6 +133,7 @@ pub fn check_groups(network: Network, timetable: [List<Int>], groups: [Group]) -
     and check_departures(timetable, groups)
     and check_queues(network, timetable.size, groups)
     and check_priorities(network, timetable.size, groups)
+    and check_ways_out(network, timetable.size, groups)
 }
 
 fn check_trip(network: Network, group: Group) -> Bool {
@@ -375,4 +378,107 @@ fn check_gives_way(network: Network, last_left: [List<Int>], group: Group) -> Bo
 
 spec fn are_stays_noted(network: Network, last_left: [List<Int>], group: Group) -> Bool {
   every at in 0..group.steps.size { is_noted(network, last_left, group, at) }
+}
+
+// Goes through the groups in the same order. `longest[node][tick]` is the longest way out that any
+// unit takes from the node in that tick, of those that are more urgent than the group in hand.
+fn check_ways_out(network: Network, ticks: Size, groups: [Group]) -> Bool {
+  claim if result { spares_the_urgent(network, groups) }
+
+  lengths = measure_ways_out(network)
+  priorities = groups.map(group => network.nodes[group.start].priority)
+  ranked = List.filled_by(groups.size, at => at).sorted_by(at => -priorities[at])
+  var longest = List.filled(network.nodes.size, List.filled(ticks, Length {})), noted = 0
+  prove every at in 0..groups.size { ranked.has(at) }
+  for rank, at in ranked {
+    invariant noted <= ranked.size and every urgent in ranked[..noted] {
+      are_ways_noted(network, lengths, longest, groups[urgent])
+    }
+
+    invariant every done in ranked[..rank] {
+      every urgent in ranked {
+        if priorities[done] < priorities[urgent] {
+          yields_edges(network, groups[done], groups[urgent])
+        }
+      }
+    }
+
+    while priorities[ranked[noted]] > priorities[at] {
+      invariant noted <= ranked.size and every urgent in ranked[..noted] {
+        are_ways_noted(network, lengths, longest, groups[urgent])
+      }
+
+      note_ways(network, lengths, edit longest, groups[ranked[noted]])
+      noted += 1
+    }
+
+    if not check_yields_edges(network, lengths, longest, groups[at]) { return false }
+  }
+
+  true
+}
+
+fn note_ways(network: Network, lengths: [Length], edit longest: List<List<Length>>, group: Group) {
+  claim are_ways_noted(network, lengths, longest, group)
+  claim every other: Group {
+    if are_ways_noted(network, lengths, old longest, other) {
+      are_ways_noted(network, lengths, longest, other)
+    }
+  }
+
+  for at, step in group.steps {
+    invariant every done in 0..at { is_way_noted(network, lengths, longest, group, done) }
+    invariant longest.size == old longest.size and every node, row in longest {
+      row.size == (old longest)[node].size
+        and every tick, length in row { length >= (old longest)[node][tick] }
+    }
+
+    edit length = longest[stay_before(network, group, at).node][step.tick]
+    if length < lengths[step.edge] { length = lengths[step.edge] }
+  }
+}
+
+fn check_yields_edges(
+  network: Network,
+  lengths: [Length],
+  longest: [List<Length>],
+  group: Group,
+) -> Bool {
+  proved require are_in_order_of_ways(network, lengths)
+  claim if result {
+    every urgent: Group {
+      if are_ways_noted(network, lengths, longest, urgent) { yields_edges(network, group, urgent) }
+    }
+  }
+
+  for at, step in group.steps {
+    if lengths[step.edge] < longest[stay_before(network, group, at).node][step.tick] {
+      return false
+    }
+  }
+
+  true
+}
+
+spec fn are_ways_noted(
+  network: Network,
+  lengths: [Length],
+  longest: [List<Length>],
+  group: Group,
+) -> Bool {
+  every at in 0..group.steps.size { is_way_noted(network, lengths, longest, group, at) }
+}
+
+spec fn is_way_noted(
+  network: Network,
+  lengths: [Length],
+  longest: [List<Length>],
+  group: Group,
+  at: Int,
+) -> Bool {
+  group.steps.get(at) is some(step)
+    and lengths.get(step.edge) is some(length)
+    and longest.get(node_after(network, group, at)) is some(row)
+    and row.get(step.tick) is some(most)
+    and length <= most
 }

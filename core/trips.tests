@@ -49,3 +49,18 @@ test "a group's steps have to lead from its start to its exit" {
   expect not passes([Group { ..near, exit: 2 }, far])
   expect not passes([Group { ..near, out_at: 4 }, far])
 }
+
+test "of groups that leave together, the more urgent mustn't take the longer way out" {
+  far_priority = each(0, 1)
+  var network = two_rooms(far_transit: 1, far_priority)
+  far_door = network.add_edge(2, 3, transit: 2, capacity: 1)
+  timetable: List<List<Int>> = [[1, 1, 0, 0], [0, 0, 1, 1], [0, 0, 0, 0], [0, 0, 0, 0]]
+  for start in 0..2 {
+    steps: List<Step> = [Step { edge: start, tick: 0 }, Step { edge: far_door, tick: 1 }]
+    groups: List<Group> = [
+      Group { start, units: 1, steps, exit: 3, out_at: 3 },
+      from_room(1 - start, 1),
+    ]
+    expect check_groups(network, timetable, groups) == (start == 0 or far_priority == 0)
+  }
+}

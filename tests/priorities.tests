@@ -66,7 +66,6 @@ test "a priority doesn't clear the ward if time runs out" {
   expect give_directions(network, 4) == :horizon_reached(found)
 }
 
-// This test and the next follow from the open question in NOTES.md.
 test "a ward that gets to the hall a tick after the office doesn't jump the queue" {
   network = venue([(1, 0), (2, 0), (0, none)], [(0, 2, 2, 1), (1, 2, 1, 2), (2, 3, 1, 1)])
   expect directions_for(with_priorities(network, [1])).groups == [
@@ -131,4 +130,13 @@ test "the queue says when, and priority says which way" {
     group(start: 1, units: 1, [(1, 0), (far, 1)], exit: 3, out_at: 3),
     group(start: 1, units: 1, [(1, 0), (far, 2)], exit: 3, out_at: 4),
   ]
+}
+
+test "a way out may take longer than an Int can count" {
+  most = Int.max_value()
+  network = venue(
+    [(1, 0), (0, 0), (0, 0)],
+    [(0, 1, most, 1), (1, 2, most, 1), (2, 3, most, 1), (0, 3, 1, 1)],
+  )
+  expect directions_for(with_priorities(network, [1])).routes.map(route => route.edges) == [[3]]
 }

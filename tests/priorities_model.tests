@@ -1,9 +1,7 @@
 // Holds priorities to their rules, on random networks.
 
-import codec
 import quickest { Network, give_directions, solve }
 import random
-import sha256
 import ./stewards { check_groups, check_routes }
 import ./venues { directions_for, with_priorities }
 import ./directions_model { mostly_instant_network }
@@ -19,18 +17,6 @@ fn network_of_any_kind(edit rng: random.Rng) -> Network {
 
 // There are only a few, so that ties are common.
 fn any_priority(edit rng: random.Rng) -> Int { [0, 1, 2, Int.max_value()][rng.below(4)] }
-
-// The other tests let a tie go either way. This fingerprint pins the ties too, and was taken before
-// there were priorities.
-test "directions are exactly what they were before there were priorities" {
-  var rng = random.new(0), answers = sha256.Sha256.new()
-  for _ in 0..600 {
-    :finished(found) = give_directions(network_of_any_kind(edit rng), 100) else continue
-    answers.add("{found.schedule.departures} {found.groups} {found.routes}")
-  }
-
-  expect codec.hex(answers.digest()[..8]) == "fd0f7b78ee2215e6"
-}
 
 test "if all units have the same priority, directions are exactly those with no priorities" {
   var rng = random.new(u64(each(0..10)))

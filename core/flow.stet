@@ -8,6 +8,7 @@ import ./cut {
 }
 import ./network { Network }
 import ./rules { Attempt, is_exit, total_delivered, units_at }
+import ./tally { Tally }
 
 part flow_proof, maximum_proof
 
@@ -51,8 +52,11 @@ pub type Flow {
   // `sent[tick][edge]` units set out, and `waiting[tick][node]` stay until the next tick.
   pub readonly sent: List<List<Int>> = [],
   pub readonly waiting: List<List<Int>> = [],
-  // Supply that has no path yet and waits at its node, where it counts in each row of `waiting`.
+  // Supply that has no path yet and waits at its node.
   pub readonly reserve: List<Int>,
+  // The units that have left each reserve, by tick. Each lowers the waiting in every later tick, so
+  // a node's `waiting` isn't worked out until its reserve is gone. No path needs it before then.
+  drawn: List<Tally>,
   // Supply that has no path yet and is over its node's waiting limit, so must leave at tick 0.
   pub readonly overflow: List<Int>,
   pub readonly undelivered: Int,
@@ -66,6 +70,7 @@ pub spec fn Flow.is_valid(self, network: Network) -> Bool {
 pub spec fn Flow.has_shape(self, network: Network) -> Bool {
   @waiting.size == @sent.size
     and @reserve.size == network.nodes.size
+    and @drawn.size == network.nodes.size
     and @overflow.size == network.nodes.size
     and (every row in @sent { row.size == network.edges.size })
     and every row in @waiting { row.size == network.nodes.size }
@@ -119,7 +124,8 @@ pub fn Flow.new(network: Network) -> Flow {
     overflow.push(place.supply - staying)
   }
 
-  Flow { reserve, overflow, undelivered: network.total_supply }
+  drawn = List.filled(network.nodes.size, Tally.new())
+  Flow { reserve, drawn, overflow, undelivered: network.total_supply }
 }
 
 // The last tick that has been added.
@@ -139,7 +145,7 @@ pub fn Flow.add_tick(edit self, network: Network) {
   }
 
   @sent.push(List.filled(network.edges.size, 0))
-  @waiting.push(@reserve)
+  @waiting.push(List.filled(network.nodes.size, 0))
   proof idle_tick_is_valid(network, old self, self)
 }
 
@@ -148,6 +154,7 @@ pub fn Flow.into_timetable(take self) -> List<List<Int>> { take @sent }
 // How many more units can make this move.
 pub inline fn Flow.room_for(self, network: Network, move: Move) -> Int {
   proved require @has_shape(network), @keeps_limits(network), move.is_possible(network, @horizon())
+  proved require if move.step is :wait | :undo_wait { @reserve[move.node] == 0 }
   claim never panics
   claim result == @room(network, move) and result >= 0
 
@@ -235,30 +242,72 @@ fn Flow.pick_up(edit self, network: ProofOnly<Network>, start: Move, amount: Int
   }
 
   // Only a node that had a reserve has fewer units waiting.
-  claim every tick, row in @waiting {
-    every node, units in row {
-      units == (old @waiting)[tick][node]
-        or (node == start.node and (old @reserve)[node] > 0 and units < (old @waiting)[tick][node])
+  claim every tick in 0..@sent.size {
+    every node in 0..network.nodes.size {
+      if (old @reserve)[node] == 0 { @waiting_at(tick, node) == (old self).waiting_at(tick, node) }
     }
   }
 
   if @has_overflow(start) {
     @overflow[start.node] -= amount
   } else {
-    @reserve[start.node] -= amount
-    for tick in start.tick..@waiting.size {
-      invariant @waiting.size == old @waiting.size
-        and every row in @waiting { row.size == network.nodes.size }
-      invariant every at, row in @waiting {
-        every node, units in row {
-          units
-            == (old @waiting)[at][node]
-              - if node == start.node and start.tick <= at < tick { amount } else { 0 }
-        }
-      }
+    @draw(network, start.tick, start.node, amount)
+  }
+}
 
-      @waiting[tick][start.node] -= amount
+// Takes units from a node's reserve, so that they don't wait there from this tick on.
+fn Flow.draw(edit self, network: ProofOnly<Network>, start: Size, node: Size, amount: Int) {
+  proved require @keeps_limits(network),
+    start < @sent.size,
+    node < network.nodes.size,
+    0 < amount <= @reserve[node]
+  claim never panics
+  claim @has_shape(network) and @keeps_supplies(network)
+  claim @sent == old @sent and @overflow == old @overflow and @undelivered == old @undelivered
+  claim @reserve == (old @reserve).with_item_at(node, (old @reserve)[node] - amount)
+  claim every tick in 0..@sent.size {
+    every each in 0..network.nodes.size {
+      @waiting_at(tick, each)
+        == (old self).waiting_at(tick, each)
+          - if each == node and tick >= start { amount } else { 0 }
     }
+  }
+
+  @reserve[node] -= amount
+  @drawn[node].add(start, amount)
+  if @reserve[node] == 0 {
+    fill_in_waiting(edit @waiting, node, replace(edit @drawn[node], Tally.new()))
+  }
+}
+
+// In each tick, the units that wait at the node are those that were drawn later.
+fn fill_in_waiting(edit waiting: List<List<Int>>, node: Size, drawn: Tally) {
+  proved require drawn.size() <= waiting.size,
+    drawn.total() <= Int.max_value(),
+    every row in waiting { node < row.size }
+  claim never panics
+  claim waiting.size == old waiting.size and every tick, row in waiting {
+    row.size == (old waiting)[tick].size and every each, units in row {
+      units == if each == node { drawn.after(tick) } else { (old waiting)[tick][each] }
+    }
+  }
+
+  var later = 0
+  for tick in reverse 0..waiting.size {
+    invariant later == drawn.after(tick - 1)
+    invariant waiting.size == old waiting.size and every done, row in waiting {
+      row.size == (old waiting)[done].size and every each, units in row {
+        units
+          == if each == node and done >= tick {
+            drawn.after(done)
+          } else {
+            (old waiting)[done][each]
+          }
+      }
+    }
+
+    waiting[tick][node] = later
+    later += drawn.at(tick)
   }
 }
 
@@ -271,7 +320,7 @@ fn Flow.make_move(edit self, network: Network, move: Move, amount: Int) {
     @is_balanced(network, move.start(), amount)
   proved require move.is_possible(network, @horizon()), 0 < amount <= @room(network, move)
   proved require end.0 <= @horizon(), if is_exit(network, end.1) { end.0 == @horizon() }
-  proved require if move.step is :undo_wait { @reserve[move.node] == 0 }
+  proved require if move.step is :wait | :undo_wait { @reserve[move.node] == 0 }
   claim never panics
   claim @has_shape(network) and @sent.size == old @sent.size and @keeps_limits(network)
   claim if move.step is :deliver {

@@ -3,10 +3,11 @@
 part of flow
 
 pub spec fn Flow.waiting_at(self, tick: Int, node: Int) -> Int {
-  if 0 <= tick < @waiting.size and 0 <= node < @waiting[tick].size {
-    @waiting[tick][node]
+  if not (0 <= tick < @waiting.size and 0 <= node < @waiting[tick].size) { return 0 }
+  if node < @reserve.size and node < @drawn.size and @reserve[node] > 0 {
+    @reserve[node] + @drawn[node].after(tick)
   } else {
-    0
+    @waiting[tick][node]
   }
 }
 
@@ -59,6 +60,8 @@ spec fn Flow.keeps_waiting_limits(self, network: Network) -> Bool {
 spec fn Flow.keeps_supplies(self, network: Network) -> Bool {
   @has_shape(network) and every node, place in network.nodes {
     0 <= @reserve[node] <= most_waiting(network, node)
+      and @drawn[node].size() <= @sent.size
+      and @drawn[node].total() <= place.supply - @reserve[node]
       and 0 <= @overflow[node] <= place.supply - @reserve[node]
       and if @sent.is_empty() { @reserve[node] + @overflow[node] == place.supply }
   }
@@ -154,8 +157,9 @@ proof fn idle_tick_is_valid(network: Network, before: Flow, after: Flow) {
   require after.reserve == before.reserve,
     after.overflow == before.overflow,
     after.undelivered == before.undelivered
-  require after.waiting == before.waiting + [before.reserve],
-    after.sent.size == before.sent.size + 1
+  require identical(after.drawn, before.drawn), after.sent.size == before.sent.size + 1
+  require after.waiting[..before.sent.size] == before.waiting,
+    every units in after.waiting[before.sent.size] { units == 0 }
   require after.sent[..before.sent.size] == before.sent,
     every amount in after.sent[before.sent.size] { amount == 0 }
   claim after.is_valid(network) and after.delivers_as(network, before, before.sent.size - 1)

@@ -197,6 +197,7 @@ fn Search.start_at_exits(edit self, network: Network, flow: Flow) {
 // Reaches each copy from which a unit could get to this node after the horizon, in one step.
 fn Search.start_beyond_horizon(edit self, network: Network, flow: Flow, node: Size) {
   proved require @is_running(network, flow), @has_exits(network), node < network.nodes.size
+  proved require flow.reserve[node] == 0
   claim never panics
   claim @is_running(network, flow)
     and @has_grown_from(old self)
@@ -327,6 +328,7 @@ inline fn Search.reach(edit self, network: Network, flow: Flow, move: Move, next
   proved require @is_running(network, flow), move.tick < @marks.size, move.node < network.nodes.size
   proved require @visited().has(move.start())
     or (move.is_possible(network, flow.horizon())
+      and (if move.step is :wait { flow.reserve[move.node] == 0 })
       and @leads_on(network, flow, Visit { move, next }, @visits.size))
   claim never panics
   claim @is_running(network, flow) and @has_grown_from(old self)

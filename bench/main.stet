@@ -4,34 +4,7 @@
 
 import quickest { Network, give_directions, solve }
 import random
-
-// A square floor with two-way passages, a crowd in every `spacing`th room, and exits along one
-// wall.
-fn floor(side: Int, spacing: Int, crowd: Int, exit_count: Int) -> Network {
-  var network = Network.new(), rng = random.new(1)
-  for room in 0..side * side {
-    _ = network.add_node(if room % spacing == 0 { crowd } else { 0 }, waiting_limit: crowd)
-  }
-
-  for room in 0..side * side {
-    if room % side > 0 { join(edit network, edit rng, room, room - 1) }
-    if room >= side { join(edit network, edit rng, room, room - side) }
-  }
-
-  for door in 0..exit_count {
-    street = network.add_exit()
-    _ = network.add_edge(side * side - 1 - door * side / exit_count, street, 1, capacity: 20)
-  }
-
-  network
-}
-
-fn join(edit network: Network, edit rng: random.Rng, one: Int, other: Int) {
-  transit = 1 + rng.below(5)
-  capacity = 1 + rng.below(10)
-  _ = network.add_edge(one, other, transit, capacity)
-  _ = network.add_edge(other, one, transit, capacity)
-}
+import ./floors { floor, in_uneven_thousandths, join }
 
 // Each node has a backlog, and is joined to two earlier ones. The first five are exits.
 fn tangle(size: Int, backlog: Int) -> Network {
@@ -123,7 +96,9 @@ fn time(name: Str, plain: Network) {
 
 fn main() {
   time("full floor", floor(side: 30, spacing: 1, crowd: 50, exit_count: 4))
-  time("a few halls", floor(side: 30, spacing: 200, crowd: 8000, exit_count: 4))
+  halls = floor(side: 30, spacing: 200, crowd: 8000, exit_count: 4)
+  time("a few halls", halls)
+  time("uneven halls", in_uneven_thousandths(halls))
   time("one far hall", floor(side: 30, spacing: 900, crowd: 10_000, exit_count: 4))
   time("district", floor(side: 100, spacing: 1, crowd: 20, exit_count: 12))
   time("tangle", tangle(size: 2000, backlog: 100))

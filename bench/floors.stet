@@ -5,8 +5,8 @@ import random
 
 // A square floor with two-way passages, a crowd in every `spacing`th room, and exits along one
 // wall.
-pub fn floor(side: Int, spacing: Int, crowd: Int, exit_count: Int) -> Network {
-  var network = Network.new(), rng = random.new(1)
+pub fn floor(side: Int, spacing: Int, crowd: Int, exit_count: Int, seed: u64 = 1) -> Network {
+  var network = Network.new(), rng = random.new(seed)
   for room in 0..side * side {
     _ = network.add_node(if room % spacing == 0 { crowd } else { 0 }, waiting_limit: crowd)
   }

@@ -282,8 +282,9 @@ fn finished_plan(network: Network, take expansion: Expansion) -> Plan {
   proof none_delivers_more_than_supply(network, finish)
   if schedule.finish == 0 { return Plan { schedule, bottleneck: none } }
 
-  proof flow.attempt_is_legal(network, finish - 1)
-  bottleneck = explained(network, last_cut, schedule.finish - 1, proof_only(flow.attempt()))
+  proof flow.best_attempt_is_legal(network, finish - 1)
+  bottleneck =
+    explained(network, last_cut, schedule.finish - 1, proof_only(flow.best_attempt(network)))
   Plan { schedule, bottleneck }
 }
 
@@ -296,8 +297,8 @@ fn obstacle(network: Network, flow: ProofOnly<Flow>, cut: Cut, horizon: Int) -> 
   claim is_exact(network, result, horizon)
 
   proof flow.delivers_the_rest(network, horizon)
-  proof flow.attempt_is_legal(network, horizon)
-  explained(network, cut, horizon, proof_only(flow.attempt()))
+  proof flow.best_attempt_is_legal(network, horizon)
+  explained(network, cut, horizon, proof_only(flow.best_attempt(network)))
 }
 
 fn explained(network: Network, cut: Cut, horizon: Int, best: ProofOnly<Attempt>) -> Bottleneck {

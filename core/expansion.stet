@@ -130,9 +130,26 @@ fn Expansion.repeat_paths(edit self, network: Network) {
     invariant are_paths(network, @flow, last, earlier)
 
     spec before = @flow
+    @keep_parked_in_step(network, path[0])
+    proof paths_stay_paths(network, before, @flow, last, earlier)
     @send_along(network, a_tick_later(proof_only(network), proof_only(@flow), path))
     proof paths_stay_paths(network, before, @flow, last, earlier)
   }
+}
+
+// Any units that are parked where a path started wait a tick, to be at the start of its repeat.
+fn Expansion.keep_parked_in_step(edit self, network: Network, start: Move) {
+  proved require @is_growing(network), are_paths(network, @flow, @flow.horizon(), @paths)
+  claim never panics
+  claim @is_growing(network) and are_paths(network, @flow, @flow.horizon(), @paths)
+  claim @flow.sent.size == old @flow.sent.size and identical(@search, old @search)
+  claim every node, units in @flow.reserve { 0 <= units <= (old @flow.reserve)[node] }
+
+  wait = Move { ..start, step: :wait }
+  if @flow.end_of(network, wait) is none { return }
+  _ = @flow.advance(network, wait, most: @flow.undelivered)
+  proof stays_best(network, old @flow, @flow, @flow.horizon() - 1)
+  proof paths_stay_paths(network, old @flow, @flow, @flow.horizon(), @paths)
 }
 
 fn a_tick_later(network: ProofOnly<Network>, flow: ProofOnly<Flow>, path: [Move]) -> List<Move> {

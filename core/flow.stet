@@ -10,7 +10,7 @@ import ./network { Network }
 import ./rules { Attempt, is_exit, total_delivered, units_at }
 import ./tally { Tally }
 
-part flow_proof, maximum_proof
+part flow_proof, maximum_proof, parking_proof
 
 // A step of a path. The last two take back what the flow does so far, and so go back in time.
 pub type Step = deliver | send(Size) | wait | undo_send(Size) | undo_wait
@@ -57,8 +57,9 @@ pub type Flow {
   // The units that have left each reserve, by tick. Each lowers the waiting in every later tick, so
   // a node's `waiting` isn't worked out until its reserve is gone. No path needs it before then.
   drawn: List<Tally>,
-  // Supply that has no path yet and is over its node's waiting limit, so must leave at tick 0.
-  pub readonly overflow: List<Int>,
+  // Other units that have no path yet, by node and tick. They take up no room, and can only go on
+  // from that copy. At first they're the supply that's over its node's waiting limit, at tick 0.
+  pub readonly parked: List<Tally>,
   pub readonly undelivered: Int,
 }
 
@@ -71,7 +72,7 @@ pub spec fn Flow.has_shape(self, network: Network) -> Bool {
   @waiting.size == @sent.size
     and @reserve.size == network.nodes.size
     and @drawn.size == network.nodes.size
-    and @overflow.size == network.nodes.size
+    and @parked.size == network.nodes.size
     and (every row in @sent { row.size == network.edges.size })
     and every row in @waiting { row.size == network.nodes.size }
 }
@@ -97,8 +98,7 @@ pub spec fn Flow.is_path(self, network: Network, horizon: Int, path: [Move]) -> 
 // There's a unit at the start of the path, and room for it all the way.
 pub spec fn Flow.can_send_along(self, network: Network, path: [Move]) -> Bool {
   path.first() is some(start)
-    and ((@reserve.get(start.node) else 0) > 0
-      or (start.tick == 0 and (@overflow.get(start.node) else 0) > 0))
+    and ((@reserve.get(start.node) else 0) > 0 or @parked_at(start.tick, start.node) > 0)
     and every move in path { @room(network, move) > 0 }
 }
 
@@ -113,19 +113,53 @@ pub spec fn Flow.delivers_as(self, network: Network, other: Flow, last: Int) -> 
   }
 }
 
+// The move ends by the horizon, delivers nothing before it, and doesn't disturb a reserve.
+pub spec fn Flow.can_advance(self, network: Network, move: Move) -> Bool {
+  (tick, node) = move.end(network)
+  move.is_possible(network, @sent.size - 1)
+    and move.step is not :deliver
+    and (if is_exit(network, node) { tick == @sent.size - 1 } else { tick < @sent.size })
+    and if move.step is :wait | :undo_wait { @reserve.get(node) == 0 }
+}
+
+// Units have moved, but no earlier delivery is disturbed, and none has got into a region that's
+// full.
+pub spec fn Flow.follows_from(self, network: Network, before: Flow) -> Bool {
+  @is_valid(network)
+    and @sent.size == before.sent.size
+    and @undelivered <= before.undelivered
+    and @delivers_as(network, before, @sent.size - 2)
+    and @reserve.size == before.reserve.size
+    and (every node, units in @reserve { 0 <= units <= before.reserve[node] })
+    and every region: Region {
+      if before.fills(network, region) { @fills(network, region) }
+    }
+}
+
 pub fn Flow.new(network: Network) -> Flow {
   claim never panics
   claim result.is_valid(network) and result.sent.is_empty()
 
-  var reserve = List<Int>(), overflow = List<Int>()
-  for place in network.nodes {
+  var reserve = List<Int>(), parked = List<Tally>()
+  for node, place in network.nodes {
+    invariant reserve.size == node and parked.size == node
+    invariant reserve.sum() + parked.sum(each => each.total())
+      == network.nodes[..node].sum(done => done.supply)
+    invariant every done in 0..node {
+      0 <= reserve[done] <= most_waiting(network, done)
+        and parked[done].size() <= 1
+        and reserve[done] + parked[done].total() == network.nodes[done].supply
+    }
+
     staying = min(place.supply, place.waiting_limit else place.supply)
     reserve.push(staying)
-    overflow.push(place.supply - staying)
+    var excess = Tally.new()
+    if staying < place.supply { excess.add(0, place.supply - staying) }
+    parked.push(excess)
   }
 
   drawn = List.filled(network.nodes.size, Tally.new())
-  Flow { reserve, drawn, overflow, undelivered: network.total_supply }
+  Flow { reserve, drawn, parked, undelivered: network.total_supply }
 }
 
 // The last tick that has been added.
@@ -162,17 +196,22 @@ pub inline fn Flow.room_for(self, network: Network, move: Move) -> Int {
   match move.step {
     :deliver => @undelivered
     :send(edge) => network.edges[edge].capacity - @sent[tick][edge]
-    :wait => (network.nodes[node].waiting_limit else network.total_supply) - @waiting[tick][node]
+    :wait => match network.nodes[node].waiting_limit {
+      some(limit) => limit - @waiting[tick][node]
+      none => Int.max_value()
+    }
     :undo_send(edge) => @sent[tick - network.edges[edge].transit][edge]
     :undo_wait => @waiting[tick - 1][node]
   }
 }
 
-fn Flow.has_overflow(self, move: Move) -> Bool { move.tick == 0 and @overflow[move.node] > 0 }
-
 // How many units could start a path with this move.
 pub fn Flow.supply_at(self, move: Move) -> Int {
-  if @has_overflow(move) { @overflow[move.node] } else { @reserve[move.node] }
+  proved require move.node < @parked.size, move.node < @reserve.size
+  claim never panics
+
+  parked = @parked[move.node].at(move.tick)
+  if parked > 0 { parked } else { @reserve[move.node] }
 }
 
 // Sends as many units as fit along a path, and returns false if none do.
@@ -223,6 +262,79 @@ pub fn Flow.send_along(edit self, network: Network, path: [Move]) -> Bool {
   true
 }
 
+// The copy that a move leads to, unless it can't be made by itself.
+pub inline fn Flow.end_of(self, network: Network, move: Move) -> (Size, Size)? {
+  proved require @has_shape(network)
+  claim never panics
+  claim (result is not none) == @can_advance(network, move)
+  claim if result is some((tick, node)) {
+    move.end(network) == (tick, node) and tick < @sent.size and node < network.nodes.size
+  }
+
+  Move { tick, node, .. } = move
+  if tick >= @sent.size or node >= network.nodes.size or network.nodes[node].is_exit { return none }
+  match move.step {
+    :send(edge) => {
+      link = try network.edges.get(edge)
+      ticks_left = @horizon() - tick
+      if link.from != node or link.transit > ticks_left { return none }
+      if network.nodes[link.to].is_exit and link.transit < ticks_left { return none }
+      (tick + link.transit, link.to)
+    }
+    :undo_send(edge) => {
+      link = try network.edges.get(edge)
+      if link.to != node or link.transit > tick or network.nodes[link.from].is_exit { return none }
+      (tick - link.transit, link.from)
+    }
+    :wait if tick < @horizon() and @reserve[node] == 0 => (tick + 1, node)
+    :undo_wait if tick > 0 and @reserve[node] == 0 => (tick - 1, node)
+    else => none
+  }
+}
+
+// Sends up to `most` units of a supply by just one move, and returns how many. They're parked where
+// it ends, or delivered if that's an exit.
+pub fn Flow.advance(edit self, network: Network, move: Move, most: Int) -> Int {
+  proved require @is_valid(network), @can_advance(network, move), most >= 0
+  claim never panics
+  claim @follows_from(network, old self)
+  claim result == min(most, min((old self).supply_at(move), (old self).room(network, move)))
+    and result >= 0
+  claim if move.step is :undo_send(_) | :undo_wait {
+    @undelivered == old @undelivered
+      and if result > 0 and (old @reserve)[move.node] == 0 { @activity() < (old self).activity() }
+  }
+
+  amount = min(most, min(@supply_at(move), @room_for(network, move)))
+  if amount == 0 { return 0 }
+
+  (tick, node) = @end_of(network, move) else panic("the move can be made")
+  @pick_up(proof_only(network), move, amount)
+  @make_move(network, move, amount)
+  if network.nodes[node].is_exit {
+    @make_move(network, Move { tick, node, step: :deliver }, amount)
+  } else {
+    @park(proof_only(network), tick, node, amount)
+  }
+
+  amount
+}
+
+// Leaves the units in hand where they are.
+fn Flow.park(edit self, network: ProofOnly<Network>, tick: Size, node: Size, amount: Int) {
+  proved require @keeps_limits(network), @is_balanced(network, (tick, node), amount), amount > 0
+  proved require tick < @sent.size, node < network.nodes.size, not is_exit(network, node)
+  claim never panics
+  claim @is_valid(network) and identical(self, Flow { ..old self, parked: @parked })
+  claim every region: Region {
+    if (old self).fills(network, region) and not region.has((tick, node)) {
+      @fills(network, region)
+    }
+  }
+
+  @parked[node].add(tick, amount)
+}
+
 // Takes units from a supply. They're in hand at the start of a path, and not yet delivered.
 fn Flow.pick_up(edit self, network: ProofOnly<Network>, start: Move, amount: Int) {
   proved require @is_valid(network),
@@ -248,8 +360,10 @@ fn Flow.pick_up(edit self, network: ProofOnly<Network>, start: Move, amount: Int
     }
   }
 
-  if @has_overflow(start) {
-    @overflow[start.node] -= amount
+  claim if (old @reserve)[start.node] == 0 { @waiting == old @waiting }
+
+  if @parked[start.node].at(start.tick) > 0 {
+    @parked[start.node].add(start.tick, -amount)
   } else {
     @draw(network, start.tick, start.node, amount)
   }
@@ -263,7 +377,7 @@ fn Flow.draw(edit self, network: ProofOnly<Network>, start: Size, node: Size, am
     0 < amount <= @reserve[node]
   claim never panics
   claim @has_shape(network) and @keeps_supplies(network)
-  claim @sent == old @sent and @overflow == old @overflow and @undelivered == old @undelivered
+  claim @sent == old @sent and identical(@parked, old @parked) and @undelivered == old @undelivered
   claim @reserve == (old @reserve).with_item_at(node, (old @reserve)[node] - amount)
   claim every tick in 0..@sent.size {
     every each in 0..network.nodes.size {
@@ -338,6 +452,8 @@ fn Flow.make_move(edit self, network: Network, move: Move, amount: Int) {
     }
   }
 
+  claim if move.step is :undo_send(_) | :undo_wait { @activity() < (old self).activity() }
+
   // It takes no room from a move that starts elsewhere.
   claim every other: Move {
     if other.is_possible(network, @horizon())
@@ -354,7 +470,10 @@ fn Flow.make_move(edit self, network: Network, move: Move, amount: Int) {
       @sent[tick][edge] += amount
       proof sending_moves_units(network, old @sent, @sent, tick, edge, amount)
     }
-    :wait => @waiting[tick][node] += amount
+    :wait => {
+      proof @holds_no_more_than_supply(network, move.start(), amount)
+      @waiting[tick][node] += amount
+    }
     :undo_send(edge) => {
       departure = tick - network.edges[edge].transit
       @sent[departure][edge] -= amount

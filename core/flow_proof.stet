@@ -11,9 +11,14 @@ pub spec fn Flow.waiting_at(self, tick: Int, node: Int) -> Int {
   }
 }
 
+pub spec fn Flow.parked_at(self, tick: Int, node: Int) -> Int {
+  parked = @parked.get(node) else return 0
+  parked.during(tick)
+}
+
 pub spec fn most_waiting(network: Network, node: Int) -> Int {
   place = network.nodes.get(node) else return 0
-  place.waiting_limit else network.total_supply
+  place.waiting_limit else Int.max_value()
 }
 
 // What `room_for` works out.
@@ -21,7 +26,10 @@ pub spec fn Flow.room(self, network: Network, move: Move) -> Int {
   match move.step {
     :deliver => @undelivered
     :send(edge) => (network.edges.get(edge)?.capacity else 0) - rules.sent(@sent, move.tick, edge)
-    :wait => most_waiting(network, move.node) - @waiting_at(move.tick, move.node)
+    :wait => match network.nodes.get(move.node)?.waiting_limit {
+      some(limit) => limit - @waiting_at(move.tick, move.node)
+      none => Int.max_value()
+    }
     :undo_send(edge) => rules.sent(@sent, move.end(network).0, edge)
     :undo_wait => @waiting_at(move.tick - 1, move.node)
   }
@@ -62,8 +70,9 @@ spec fn Flow.keeps_supplies(self, network: Network) -> Bool {
     0 <= @reserve[node] <= most_waiting(network, node)
       and @drawn[node].size() <= @sent.size
       and @drawn[node].total() <= place.supply - @reserve[node]
-      and 0 <= @overflow[node] <= place.supply - @reserve[node]
-      and if @sent.is_empty() { @reserve[node] + @overflow[node] == place.supply }
+      and @parked[node].size() <= max(@sent.size, 1)
+      and @parked[node].total() <= (if place.is_exit { 0 } else { Int.max_value() })
+      and if @sent.is_empty() { @reserve[node] + @parked[node].total() == place.supply }
   }
 }
 
@@ -71,7 +80,7 @@ spec fn Flow.keeps_supplies(self, network: Network) -> Bool {
 // the `amount` that are in hand at `place`.
 pub spec fn Flow.is_balanced(self, network: Network, place: (Int, Int), amount: Int) -> Bool {
   @has_shape(network)
-    and @undelivered == @reserve.sum() + @overflow.sum() + amount
+    and @undelivered == @reserve.sum() + @parked.sum(each => each.total()) + amount
     and every tick in 0..@sent.size {
       every node in 0..network.nodes.size {
         if is_exit(network, node) {
@@ -79,11 +88,23 @@ pub spec fn Flow.is_balanced(self, network: Network, place: (Int, Int), amount: 
         } else {
           units_at(network, @sent, tick, node)
             == @waiting_at(tick, node)
-              + @overflow[node]
+              + @parked[node].until(tick)
               + if node == place.1 and tick >= place.0 { amount } else { 0 }
         }
       }
     }
+}
+
+// So the units that wait at a node with no limit always fit an Int.
+proof fn Flow.holds_no_more_than_supply(self, network: Network, place: (Int, Int), amount: Int) {
+  require @keeps_limits(network), @is_balanced(network, place, amount), amount >= 0
+  require 0 <= place.0 < @sent.size, 0 <= place.1 < network.nodes.size
+  claim units_at(network, @sent, place.0, place.1) <= network.total_supply
+
+  (tick, node) = place
+  units_add_up(network, @sent, tick)
+  prove every edge in 0..network.edges.size { rules.units_on(network, @sent, tick, edge) >= 0 }
+  term_is_within_sum(network.nodes.size, node, each => units_at(network, @sent, tick, each))
 }
 
 // Sending more along an edge moves that many units from one of its ends to the other.
@@ -155,7 +176,7 @@ proof fn sending_changes_node(
 proof fn idle_tick_is_valid(network: Network, before: Flow, after: Flow) {
   require before.is_valid(network), after.has_shape(network)
   require after.reserve == before.reserve,
-    after.overflow == before.overflow,
+    identical(after.parked, before.parked),
     after.undelivered == before.undelivered
   require identical(after.drawn, before.drawn), after.sent.size == before.sent.size + 1
   require after.waiting[..before.sent.size] == before.waiting,

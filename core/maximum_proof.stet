@@ -51,7 +51,7 @@ pub spec fn Flow.fills_node(self, network: Network, region: Region, tick: Int, n
   starts_in = region.has((tick, node))
   ends_in = region.has((tick + 1, node))
   (if starts_in or ends_in { @reserve.get(node) == 0 })
-    and (if starts_in and tick == 0 { @overflow.get(node) == 0 })
+    and (if starts_in { @parked_at(tick, node) == 0 })
     and (if ends_in and not starts_in {
       place.waiting_limit is some(limit) and @waiting_at(tick, node) == limit
     })
@@ -59,27 +59,29 @@ pub spec fn Flow.fills_node(self, network: Network, region: Region, tick: Int, n
 }
 
 // The flow as a timetable that leaves behind the supply that has no path yet.
-pub spec fn Flow.attempt(self) -> Attempt {
+spec fn Flow.attempt(self) -> Attempt {
   Attempt {
     timetable: @sent,
     left_behind: range_list(0, @reserve.size)
-      .map(node => @reserve[node] + (@overflow.get(node) else 0)),
+      .map(node => @reserve[node] + (@parked.get(node)?.total() else 0)),
   }
 }
 
 proof fn Flow.attempt_counts(self, network: Network, tick: Int) {
-  require @is_valid(network), 0 <= tick < @sent.size
+  require @is_valid(network),
+    0 <= tick < @sent.size,
+    @is_unparked(network) or tick == @sent.size - 1
   claim every node in 0..network.nodes.size {
     @attempt().units_at(network, tick, node) >= 0
-      and @attempt().left_at(node) == @reserve[node] + @overflow[node]
+      and @attempt().left_at(node) == @reserve[node] + @parked[node].total()
       and if not is_exit(network, node) {
         @attempt().units_at(network, tick, node) == @waiting_at(tick, node) - @reserve[node]
       }
   }
 }
 
-pub proof fn Flow.attempt_is_legal(self, network: Network, last: Int) {
-  require @is_valid(network), @sent.size > 0
+proof fn Flow.attempt_is_legal(self, network: Network, last: Int) {
+  require @is_valid(network), @is_unparked(network), @sent.size > 0
   claim @attempt().is_legal(network, last)
 
   prove every tick in 0..=last { @attempt().keeps_waiting_limits(network, tick) } by {
@@ -129,26 +131,6 @@ pub proof fn Flow.is_finished(self, network: Network) {
   @delivers_the_rest(network, @sent.size - 1)
 }
 
-// A node with no waiting limit is treated as holding the whole supply. That's never in the way.
-pub spec fn Flow.has_room_to_wait(self, network: Network) -> Bool {
-  every tick in 0..@sent.size {
-    every node, units in @reserve { @waiting_at(tick, node) - units < network.total_supply }
-  }
-}
-
-pub proof fn Flow.room_to_wait(self, network: Network) {
-  require @is_valid(network), @undelivered > 0
-  claim @has_room_to_wait(network)
-
-  prove every tick in 0..@sent.size {
-    every node, units in @reserve { @waiting_at(tick, node) - units < network.total_supply }
-  } by {
-    @attempt_adds_up(network, tick)
-    prove every edge in 0..network.edges.size { rules.units_on(network, @sent, tick, edge) >= 0 }
-    term_is_within_sum(network.nodes.size, node, each => @attempt().units_at(network, tick, each))
-  }
-}
-
 // The cut has the region on its far side.
 pub spec fn Region.is_past_of(self, network: Network, cut: Cut) -> Bool {
   cut.fits(network) and cut.rows.size == @marks.size + 1 and every tick, row in cut.rows {
@@ -187,12 +169,15 @@ pub proof fn Flow.meets_capacity(self, network: Network, region: Region, cut: Cu
   require @is_valid(network), @is_stopped_by(network, region, last), region.is_past_of(network, cut)
   claim cut.allows(network, last, total_delivered(network, @sent, last))
 
-  prove every tick in 0..=last { is_filled(network, cut, @attempt(), tick) } by {
-    @fills_tick(network, region, cut, last, tick)
+  flow = @unparked(network)
+  prove flow.is_stopped_by(network, region, last)
+  prove every tick in 0..=last { is_filled(network, cut, flow.attempt(), tick) } by {
+    flow.fills_tick(network, region, cut, last, tick)
   }
 
-  @drains_region(network, region, cut, last)
-  filling_delivers_room(network, cut, @attempt(), last)
+  flow.drains_region(network, region, cut, last)
+  filling_delivers_room(network, cut, flow.attempt(), last)
+  delivers_as_many(network, self, flow, last)
   @no_room_after(network, region, cut, last, @sent.size)
   prove every tick in 1..cut.rows.size {
     every node, place in network.nodes {
@@ -203,12 +188,13 @@ pub proof fn Flow.meets_capacity(self, network: Network, region: Region, cut: Cu
 
 proof fn Flow.fills_tick(self, network: Network, region: Region, cut: Cut, last: Int, tick: Int) {
   require @is_valid(network), @is_stopped_by(network, region, last), region.is_past_of(network, cut)
-  require 0 <= tick <= last
+  require @is_unparked(network), 0 <= tick <= last
   claim is_filled(network, cut, @attempt(), tick)
 }
 
 proof fn Flow.drains_region(self, network: Network, region: Region, cut: Cut, last: Int) {
   require @is_valid(network), @is_stopped_by(network, region, last), region.is_past_of(network, cut)
+  require @is_unparked(network)
   claim is_drained(network, cut, @attempt(), last)
 
   @attempt_counts(network, last)

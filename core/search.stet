@@ -68,7 +68,9 @@ pub fn Search.add_tick(edit self, network: Network, flow: Flow) {
   claim @is_settled(network, flow, flow.horizon() - 1) and @tick_count() == flow.sent.size
 
   @marks.push(List.filled(network.nodes.size, 0))
-  @agenda.aim(List.filled_by(network.nodes.size, node => flow.reserve[node] + flow.overflow[node]))
+  @agenda.aim(
+    List.filled_by(network.nodes.size, node => flow.reserve[node] + flow.parked[node].at(0))
+  )
 }
 
 // Returns a path from a supply to an exit, or else cuts off every copy that could reach an exit.
@@ -83,7 +85,6 @@ pub fn Search.find_path(edit self, network: Network, flow: Flow, is_guided: Bool
     flow.is_path(network, flow.horizon(), path) and flow.can_send_along(network, path)
   }
 
-  proof flow.room_to_wait(network)
   @restart(proof_only(network), proof_only(flow), is_guided)
   @start_at_exits(network, flow)
   source = @find_supply(network, flow)
@@ -118,7 +119,6 @@ pub fn Search.final_cut(edit self, network: Network, flow: Flow) -> Cut? {
     cut.allows(network, Int.max_value(), total_delivered(network, flow.sent, flow.horizon()))
   }
 
-  proof flow.room_to_wait(network)
   for node, has_route in @links.has_route {
     invariant every done in 0..node {
       if @links.has_route[done] { flow.reserve[done] == 0 }
@@ -163,7 +163,7 @@ fn Search.marked_from(self, least: Int, take last_row: List<Bool>) -> Cut {
 
 fn Search.restart(edit self, network: ProofOnly<Network>, flow: ProofOnly<Flow>, is_guided: Bool) {
   proved require @fits(network), @tick_count() == flow.sent.size > 0, flow.is_valid(network)
-  proved require flow.undelivered > 0, flow.has_room_to_wait(network)
+  proved require flow.undelivered > 0
   claim never panics except [out_of_search_numbers]
   claim @is_running(network, flow)
     and @visits.is_empty()

@@ -47,10 +47,7 @@ spec fn Search.is_running(self, network: Network, flow: Flow) -> Bool {
 }
 
 spec fn can_grow(network: Network, flow: Flow) -> Bool {
-  flow.has_shape(network)
-    and flow.keeps_limits(network)
-    and flow.undelivered > 0
-    and flow.has_room_to_wait(network)
+  flow.has_shape(network) and flow.keeps_limits(network) and flow.undelivered > 0
 }
 
 // The visit delivers, goes beyond the horizon, or leads to an earlier one that has no reserve.
@@ -105,7 +102,7 @@ spec fn Search.has_grown_from(self, before: Search) -> Bool {
 spec fn Search.is_searched(self, network: Network, flow: Flow, place: (Int, Int)) -> Bool {
   (tick, node) = place
   flow.reserve.get(node) == 0
-    and (tick > 0 or flow.overflow.get(node) == 0)
+    and flow.parked_at(tick, node) == 0
     and (every edge, link in network.edges {
       if link.from == node { @has_arrivals(network, flow, tick, edge) }
     })

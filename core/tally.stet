@@ -31,9 +31,15 @@ pub spec fn Tally.until(self, tick: Int) -> Int {
 
 pub spec fn Tally.after(self, tick: Int) -> Int { @total() - @until(tick) }
 
+pub spec fn Tally.during(self, tick: Int) -> Int {
+  claim result >= 0
+
+  @until(tick) - @until(tick - 1)
+}
+
 pub fn Tally.at(self, tick: Size) -> Int {
   claim never panics
-  claim result == @until(tick) - @until(tick - 1) and result >= 0
+  claim result == @during(tick)
 
   @counts.get(tick) else 0
 }

@@ -6,6 +6,8 @@
 
 import ./cut { Cut, has_exits, limits_deliveries }
 import ./flow { Flow, Move }
+import ./gathering { Gathering }
+import ./meter { Meter }
 import ./network { Network }
 import ./rules { none_delivers_more, total_delivered }
 import ./search { Search, out_of_search_numbers }
@@ -15,6 +17,8 @@ part expansion_proof
 pub type Expansion {
   pub readonly flow: Flow,
   search: Search,
+  gathering: Gathering,
+  meter: Meter = Meter.new(),
   // Paths that delivered something in the last tick, and how many more moves there's room to keep.
   paths: List<List<Move>> = [],
   spare_moves: i128 = 0,
@@ -25,6 +29,7 @@ pub spec fn Expansion.is_settled(self, network: Network, last: Int) -> Bool {
   @flow.is_valid(network)
     and @search.tick_count() == @flow.sent.size
     and @search.is_settled(network, @flow, last)
+    and @gathering.fits(network)
     and are_paths(network, @flow, @flow.sent.size - 1, @paths)
     and is_best_until(network, @flow, @flow.sent.size - 2)
 }
@@ -46,7 +51,11 @@ pub fn Expansion.new(network: Network) -> Expansion {
   claim terminates
   claim result.is_settled(network, -1) and result.flow.sent.is_empty()
 
-  Expansion { flow: Flow.new(network), search: Search.new(network) }
+  Expansion {
+    flow: Flow.new(network),
+    search: Search.new(network),
+    gathering: Gathering.new(network),
+  }
 }
 
 // Adds the next tick, and delivers as much as can be delivered in it.
@@ -64,22 +73,47 @@ pub fn Expansion.add_tick(edit self, network: Network) {
   @flow.add_tick(network)
   proof if @flow.horizon() > 0 { (old self).is_best_at_horizon(network) }
   proof stays_best(network, old @flow, @flow, old @flow.horizon())
+  @meter.add_tick(network)
   @repeat_paths(network)
   @search.add_tick(network, @flow)
 
   // Guided searches could take a path for each unit. The number of breadth-first ones doesn't
-  // depend on the quantities, so they take over if a tick goes on for long.
-  var guided_left = network.edges.size
+  // depend on the quantities, so they take over, with no gathering, if a tick goes on for long.
+  var guided_left = network.edges.size, has_just_gathered = false
   while @flow.undelivered > 0 {
-    // No path disturbs the earlier ticks, and each delivers at least one unit.
+    // Nothing disturbs the earlier ticks, and each path delivers at least one unit.
     invariant @flow.sent.size == old @flow.sent.size + 1
       and @is_settled(network, @flow.horizon() - 1)
-    decreases @flow.undelivered
+    decreases (@flow.undelivered, Int(not has_just_gathered))
 
     path = @search.find_path(network, @flow, is_guided: guided_left > 0) else return
-    @send_along(network, path)
-    if guided_left > 0 { guided_left -= 1 }
+    @meter.spend(@search.work())
+
+    // Gathering comes before the path, which might fill the last way to an exit.
+    if guided_left > 0 and not has_just_gathered and @meter.budget() is some(budget) {
+      @gather(network, budget)
+      has_just_gathered = true
+    } else {
+      @send_along(network, path)
+      has_just_gathered = false
+      if guided_left > 0 { guided_left -= 1 }
+    }
   }
+}
+
+fn Expansion.gather(edit self, network: Network, budget: u64) {
+  proved require @is_settled(network, @flow.horizon() - 1),
+    @flow.undelivered > 0,
+    @flow.sent.size > 0
+  claim never panics except [out_of_search_numbers]
+  claim terminates
+  claim @is_settled(network, @flow.horizon() - 1) and @flow.follows_from(network, old @flow)
+
+  places = @search.survey(network, @flow, budget)
+  @meter.note_gathering(@search.work())
+  @gathering.run(network, edit @flow, places)
+  proof stays_best(network, old @flow, @flow, @flow.horizon() - 1)
+  proof paths_stay_paths(network, old @flow, @flow, @flow.horizon(), @paths)
 }
 
 // A minimum cut for tick `last`, which is the last that left some supply undelivered.
@@ -190,6 +224,7 @@ fn Expansion.send_along(edit self, network: Network, take path: List<Move>) {
 
   claim every node, units in @flow.reserve { 0 <= units <= (old @flow.reserve)[node] }
 
+  @meter.spend(u64(path.size))
   has_sent = @flow.send_along(network, path)
   if has_sent and path.size <= @spare_moves {
     @spare_moves -= path.size

@@ -205,13 +205,13 @@ pub inline fn Flow.room_for(self, network: Network, move: Move) -> Int {
   }
 }
 
-// How many units could start a path with this move.
-pub fn Flow.supply_at(self, move: Move) -> Int {
-  proved require move.node < @parked.size, move.node < @reserve.size
+// How many units could start a path at this copy.
+pub fn Flow.supply_at(self, tick: Size, node: Size) -> Int {
+  proved require node < @parked.size, node < @reserve.size
   claim never panics
 
-  parked = @parked[move.node].at(move.tick)
-  if parked > 0 { parked } else { @reserve[move.node] }
+  parked = @parked[node].at(tick)
+  if parked > 0 { parked } else { @reserve[node] }
 }
 
 // Sends as many units as fit along a path, and returns false if none do.
@@ -232,7 +232,7 @@ pub fn Flow.send_along(edit self, network: Network, path: [Move]) -> Bool {
     if (old self).fills(network, region) { @fills(network, region) }
   }
 
-  var amount = @supply_at(path[0])
+  var amount = @supply_at(path[0].tick, path[0].node)
   for move in path { amount = min(amount, @room_for(network, move)) }
 
   if amount == 0 { return false }
@@ -298,14 +298,15 @@ pub fn Flow.advance(edit self, network: Network, move: Move, most: Int) -> Int {
   proved require @is_valid(network), @can_advance(network, move), most >= 0
   claim never panics
   claim @follows_from(network, old self)
-  claim result == min(most, min((old self).supply_at(move), (old self).room(network, move)))
+  claim result
+      == min(most, min((old self).supply_at(move.tick, move.node), (old self).room(network, move)))
     and result >= 0
   claim if move.step is :undo_send(_) | :undo_wait {
     @undelivered == old @undelivered
       and if result > 0 and (old @reserve)[move.node] == 0 { @activity() < (old self).activity() }
   }
 
-  amount = min(most, min(@supply_at(move), @room_for(network, move)))
+  amount = min(most, min(@supply_at(move.tick, move.node), @room_for(network, move)))
   if amount == 0 { return 0 }
 
   (tick, node) = @end_of(network, move) else panic("the move can be made")
@@ -339,7 +340,7 @@ fn Flow.park(edit self, network: ProofOnly<Network>, tick: Size, node: Size, amo
 fn Flow.pick_up(edit self, network: ProofOnly<Network>, start: Move, amount: Int) {
   proved require @is_valid(network),
     start.is_possible(network, @horizon()),
-    0 < amount <= @supply_at(start)
+    0 < amount <= @supply_at(start.tick, start.node)
   claim never panics
   claim @has_shape(network)
     and @keeps_limits(network)

@@ -6,6 +6,7 @@
 import ./agenda { Agenda, are_nodes }
 import ./cut { Cut }
 import ./flow { Flow, Move, Region }
+import ./gathering { Place, are_copies }
 import ./links { Links, can_be_used, is_usable }
 import ./network { Network }
 import ./rules { is_exit, sent, total_delivered }
@@ -25,6 +26,8 @@ pub type Search {
   number: Int = 0,
   visits: List<Visit> = [],
   agenda: Agenda,
+  // The moves that the last search has tried.
+  moves_tried: u64 = 0,
 }
 
 // The copies that no supply can reach any more.
@@ -97,6 +100,56 @@ pub fn Search.find_path(edit self, network: Network, flow: Flow, is_guided: Bool
   proof fills_same_region(network, flow, visited, @cut_off_region())
   none
 }
+
+// Lists the copies from which units could get to an exit, nearest first, until it has done `budget`
+// of work. It goes on past parked units.
+pub fn Search.survey(edit self, network: Network, flow: Flow, budget: u64) -> List<Place> {
+  proved require flow.is_valid(network), flow.undelivered > 0, @tick_count() == flow.sent.size > 0
+  proved require @is_settled(network, flow, flow.horizon() - 1)
+  claim never panics except [out_of_search_numbers]
+  claim terminates
+  claim @tick_count() == flow.sent.size and @is_settled(network, flow, flow.horizon() - 1)
+  claim are_copies(network, flow.sent.size, result)
+
+  @restart(proof_only(network), proof_only(flow), is_guided: false)
+  spec restarted = self
+  @start_at_exits(network, flow)
+  while @work() < budget and @agenda.next() is some(at) {
+    invariant @is_running(network, flow) and @has_marks_of(restarted) and @has_exits(network)
+    decreases @work_left()
+
+    if flow.reserve[@visits[at].move.node] == 0 { @reach_neighbors(network, flow, at) }
+  }
+
+  proof @stays_settled(network, flow, old self, flow.horizon() - 1)
+  places_of(@visits)
+}
+
+fn places_of(visits: [Visit]) -> List<Place> {
+  claim never panics
+  claim result.size == visits.size
+    and every at, place in result { (place.tick, place.node) == visits[at].move.start() }
+
+  var places = List<Place>()
+  for at, visit in visits {
+    invariant places.size == at and every done, place in places {
+      place.distance <= done and (place.tick, place.node) == visits[done].move.start()
+    }
+
+    distance = if visit.move.step is not :deliver and places.get(visit.next) is some(next) {
+      next.distance + 1
+    } else {
+      0
+    }
+
+    places.push(Place { tick: visit.move.tick, node: visit.move.node, distance })
+  }
+
+  places
+}
+
+// What the last search cost, in moves. Making a visit costs about as much as trying two more.
+pub fn Search.work(self) -> u64 { @moves_tried.saturating_add(2 * u64(@visits.size)) }
 
 // A minimum cut for the last tick that left some supply undelivered.
 pub fn Search.cut(self, network: Network) -> Cut {
@@ -173,6 +226,7 @@ fn Search.restart(edit self, network: ProofOnly<Network>, flow: ProofOnly<Flow>,
   if @number == cut_off - 1 { out_of_search_numbers() }
   @number += 1
   @visits.clear()
+  @moves_tried = 0
   @agenda.restart(@number, is_guided)
 }
 
@@ -243,7 +297,8 @@ fn Search.find_supply(edit self, network: Network, flow: Flow) -> Size? {
   claim @is_running(network, flow) and @has_marks_of(old self)
   claim if (old self).stays_inside(network) { @stays_inside(network) }
   claim match result {
-    some(at) => at < @visits.size and flow.supply_at(@visits[at].move) > 0
+    some(at) =>
+      at < @visits.size and flow.supply_at(@visits[at].move.tick, @visits[at].move.node) > 0
     none => every visit in @visits { @is_searched(network, flow, visit.move.start()) }
   }
 
@@ -258,7 +313,7 @@ fn Search.find_supply(edit self, network: Network, flow: Flow) -> Size? {
     decreases @work_left()
 
     at = try @agenda.next()
-    if flow.supply_at(@visits[at].move) > 0 { return at }
+    if flow.supply_at(@visits[at].move.tick, @visits[at].move.node) > 0 { return at }
     @reach_neighbors(network, flow, at)
   }
 }
@@ -266,13 +321,15 @@ fn Search.find_supply(edit self, network: Network, flow: Flow) -> Size? {
 // Reaches each copy from which one more unit could get to this visit in one step.
 fn Search.reach_neighbors(edit self, network: Network, flow: Flow, at: Size) {
   proved require @is_running(network, flow), @has_exits(network), at < @visits.size
-  proved require flow.supply_at(@visits[at].move) <= 0
+  proved require flow.reserve[@visits[at].move.node] == 0
   claim never panics
   claim @is_running(network, flow) and @has_grown_from(old self)
   claim if (old self).stays_inside(network) { @stays_inside(network) }
-  claim @is_searched(network, flow, @visits[at].move.start())
+  claim @has_neighbors(network, flow, @visits[at].move.start())
 
   Move { tick, node, .. } = @visits[at].move
+  moves = 2 + @links.outgoing[node].size + @links.incoming[node].size
+  @moves_tried = @moves_tried.saturating_add(u64(moves))
   for position in 0..@links.outgoing[node].size {
     invariant @is_running(network, flow) and @has_grown_from(old self)
     invariant if (old self).stays_inside(network) { @stays_inside(network) }

@@ -103,9 +103,14 @@ spec fn Search.is_searched(self, network: Network, flow: Flow, place: (Int, Int)
   (tick, node) = place
   flow.reserve.get(node) == 0
     and flow.parked_at(tick, node) == 0
-    and (every edge, link in network.edges {
-      if link.from == node { @has_arrivals(network, flow, tick, edge) }
-    })
+    and @has_neighbors(network, flow, place)
+}
+
+spec fn Search.has_neighbors(self, network: Network, flow: Flow, place: (Int, Int)) -> Bool {
+  (tick, node) = place
+  (every edge, link in network.edges {
+    if link.from == node { @has_arrivals(network, flow, tick, edge) }
+  })
     and (every edge, link in network.edges {
       if link.to == node { @has_senders(network, flow, tick, edge) }
     })

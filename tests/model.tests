@@ -355,6 +355,38 @@ test "generated networks of up to 50 nodes agree with the plain version at every
   check(crowded_network(edit rng), rng.below(60))
 }
 
+// A few large crowds share narrow doors, so the search gathers units, and parks them on their way.
+// Some rooms start over their limit, and some can hold nobody.
+pub fn queuing_network(edit rng: random.Rng) -> Network {
+  var network = Network.new()
+  rooms = 2 + rng.below(5)
+  for _ in 0..rooms {
+    supply = rng.below(2) * rng.below(120)
+    limits: List<Int?> = [none, none, supply, max(supply - rng.below(40), 0)]
+    _ = network.add_node(supply, limits[rng.below(4)])
+  }
+
+  for room in 1..rooms {
+    (other, transit) = (rng.below(room), rng.below(4))
+    capacity = if rng.below(2) == 0 { 100 } else { 1 + rng.below(3) }
+    _ = network.add_edge(room, other, transit, capacity)
+    if rng.below(4) > 0 { _ = network.add_edge(other, room, transit, capacity) }
+  }
+
+  street = network.add_exit()
+  for room in [0, rng.below(rooms)] {
+    _ = network.add_edge(room, street, rng.below(3), 1 + rng.below(2))
+  }
+
+  network
+}
+
+test "networks with long queues agree with the plain version, whether or not they finish" {
+  set_time_limit(120s)
+  var rng = random.new(u64(each(0..20)))
+  for _ in 0..20 { check(queuing_network(edit rng), rng.below(120)) }
+}
+
 test "every small network of two rooms agrees with the plain version" {
   set_time_limit(120s)
   limits: List<Int?> = [none, 0, 1]

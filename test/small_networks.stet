@@ -1,5 +1,7 @@
 // Holds `give_directions` to a few seconds on small networks that take many ticks.
 
+import quickest { Network }
+import random
 import ./support/timed { a_few_seconds, check_cost, check_curve, directions_within, venue }
 
 fn check_three_rooms() {
@@ -26,7 +28,51 @@ fn check_a_conveyor() {
   check_cost(network, found, travel: 3_000_000, crossings: 3_003_000)
 }
 
+// A few full rooms are joined by narrow two-way passages, and the first and last have doors.
+fn random_rooms(edit rng: random.Rng) -> Network {
+  count = 3 + rng.below(4)
+  var rooms = List<(Int, Int?)>(), edges = List<(Int, Int, Int, Int)>()
+  for room in 0..count {
+    crowd = 30_000 + rng.below(30_000)
+    rooms.push((crowd, if rng.below(3) == 0 { crowd } else { none }))
+    if room == 0 { continue }
+    (other, transit, width) = (rng.below(room), rng.below(9), 1 + rng.below(4))
+    edges.append([(room, other, transit, width), (other, room, transit, width)])
+  }
+
+  for room in [0, count - 1] {
+    edges.push((room, count, 1 + rng.below(3), 1 + rng.below(3)))
+  }
+
+  venue(rooms, edges)
+}
+
+// Feeders that can each hold `held` spill onto a loop that has little or no room to wait.
+fn random_conveyor(edit rng: random.Rng, held: Int) -> Network {
+  (feeders, stations) = (200 + rng.below(200), 2 + rng.below(2))
+  var rooms = List<(Int, Int?)>(), edges = List<(Int, Int, Int, Int)>()
+  for feeder in 0..feeders {
+    load = 5 + rng.below(10)
+    rooms.push((load, held))
+    edges.push((feeder, feeders, rng.below(2), load))
+  }
+
+  for station in 0..stations {
+    rooms.push((0, if rng.below(3) == 0 { 2 } else { 0 }))
+    edges.push((feeders + station, feeders + (station + 1) % stations, 1, 10_000))
+  }
+
+  edges.push((feeders + rng.below(stations), feeders + stations, 1, 2 + rng.below(2)))
+  venue(rooms, edges)
+}
+
 fn main() {
+  var rng = random.new(1)
+  for _ in 0..4 {
+    _ = directions_within(a_few_seconds, random_conveyor(edit rng, held: 0))
+    _ = directions_within(a_few_seconds, random_rooms(edit rng))
+  }
+
   check_three_rooms()
   check_a_conveyor()
 }

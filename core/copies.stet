@@ -18,6 +18,8 @@ pub data Arc {
   is_undo: Bool,
 }
 
+pub fn Arc.is_waiting(self) -> Bool { @cost.crossings == 0 }
+
 pub type Copies {
   pub readonly count: Size,
   arcs: List<List<Arc>>,
@@ -46,6 +48,7 @@ pub fn Copies.new(network: Network, ticks: Size) -> Copies {
   for node, place in network.nodes {
     if place.is_exit { continue }
     limit = place.waiting_limit else network.total_supply
+    if limit == 0 { continue }
     copies.connect(node, node, ticks: 1, network.edges.size + node, limit, Cost {})
   }
 
@@ -71,6 +74,16 @@ fn Copies.connect(
     cost: Cost {}.minus(cost),
     is_undo: true,
   })
+}
+
+// Turns every arc round, so that to send units along one is to have them come the other way.
+pub fn Copies.mirror(edit self) {
+  for edit arcs in @arcs {
+    for edit arc in arcs {
+      arc.is_undo = not arc.is_undo
+      arc.cost = Cost {}.minus(arc.cost)
+    }
+  }
 }
 
 pub fn Copies.of_node(self, tick: Size, node: Size) -> Size { tick * @arcs.size + node }

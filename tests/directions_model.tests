@@ -2,8 +2,8 @@
 // of copies and gives it to the graph library's least-cost flow.
 
 import ./model {
-  Arc, arcs_until, check_fullness, check_schedule, copy_of, crowded_network, random_network, sink,
-  source,
+  Arc, arcs_until, check_fullness, check_schedule, copy_of, crowded_network, queuing_network,
+  random_network, sink, source,
 }
 import graph
 import quickest { Network, give_directions, solve }
@@ -88,6 +88,12 @@ pub fn mostly_instant_network(edit rng: random.Rng) -> Network {
 test "directions agree with the plain version where most edges take no time" {
   var rng = random.new(u64(each(0..10)))
   for _ in 0..30 { check(mostly_instant_network(edit rng), 60) }
+}
+
+test "directions agree with the plain version where there are long queues" {
+  set_time_limit(120s)
+  var rng = random.new(u64(each(0..10)))
+  for _ in 0..20 { check(queuing_network(edit rng), 120) }
 }
 
 // Multiplies every quantity. A limit that no longer fits an Int was more than the supply anyway.

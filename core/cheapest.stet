@@ -42,7 +42,10 @@ pub fn cheapest_timetable(network: Network, curve: [Int]) -> (List<List<Int>>, P
   }
 
   market.set_mirrored(false)
-  rows = market.prices.chunks(network.nodes.size + 1).map(row => copy row)
+  rows = List.filled_by(curve.size, tick => {
+    List.filled_by(network.nodes.size + 1, node => market.prices[market.copies.of_node(tick, node)])
+  })
+
   (market.copies.timetable(network), Prices { rows })
 }
 

@@ -1,7 +1,7 @@
 // A copy of each node for each tick, and the units that are sent between those copies.
 //
 // An arrival curve doesn't say which exit a unit takes, so all the exits are one extra node, the
-// outside. Copies are numbered tick by tick, so one list of arcs serves all the copies of a node.
+// outside. A node's copies are numbered in a row, so one list of arcs serves them all.
 
 import ./cost { Cost }
 import ./links { can_be_used }
@@ -11,8 +11,10 @@ import ./network { Network }
 pub data Arc {
   // How far on the copy that it leads to is numbered.
   shift: Int,
-  // Where its units are counted, from the start of its tick's row of `sent`.
-  column: Int,
+  // The copy for tick 0 of the node that it leads to.
+  first_end: Size,
+  // How far on its units are counted in `sent`.
+  slot_shift: Int,
   capacity: Int,
   cost: Cost,
   is_undo: Bool,
@@ -23,19 +25,18 @@ pub fn Arc.is_waiting(self) -> Bool { @cost.crossings == 0 }
 pub type Copies {
   pub readonly count: Size,
   arcs: List<List<Arc>>,
-  // Each tick has a row, with the units on each edge and then those that wait at each node.
+  // The units on each edge in each tick, and then those that wait at each node.
   sent: List<Int>,
-  row_size: Size,
+  ticks: Size,
 }
 
 pub fn Copies.new(network: Network, ticks: Size) -> Copies {
   width = network.nodes.size + 1
-  row_size = network.edges.size + network.nodes.size
   var copies = Copies {
     count: ticks * width,
     arcs: List.filled(width, List<Arc>()),
-    sent: List.filled(ticks * row_size, 0),
-    row_size,
+    sent: List.filled(ticks * (network.edges.size + network.nodes.size), 0),
+    ticks,
   }
 
   for edge, link in network.edges {
@@ -61,15 +62,24 @@ fn Copies.connect(
   from: Size,
   to: Size,
   ticks: Int,
-  column: Size,
+  row: Size,
   capacity: Int,
   cost: Cost,
 ) {
-  shift = ticks * @arcs.size + to - from
-  @arcs[from].push(Arc { shift, column, capacity, cost, is_undo: false })
+  (start, end) = (@of_node(0, from), @of_node(ticks, to))
+  @arcs[from].push(Arc {
+    shift: end - start,
+    first_end: @of_node(0, to),
+    slot_shift: row * @ticks - start,
+    capacity,
+    cost,
+    is_undo: false,
+  })
+
   @arcs[to].push(Arc {
-    shift: -shift,
-    column: column - ticks * @row_size,
+    shift: start - end,
+    first_end: start,
+    slot_shift: row * @ticks - end,
     capacity,
     cost: Cost {}.minus(cost),
     is_undo: true,
@@ -86,21 +96,21 @@ pub fn Copies.mirror(edit self) {
   }
 }
 
-pub fn Copies.of_node(self, tick: Size, node: Size) -> Size { tick * @arcs.size + node }
+pub fn Copies.of_node(self, tick: Size, node: Size) -> Size { node * @ticks + tick }
 
 pub fn Copies.of_outside(self, tick: Size) -> Size { @of_node(tick, @arcs.size - 1) }
 
-pub fn Copies.arcs_from(self, here: Size) -> [Arc] { @arcs[here % @arcs.size] }
+pub fn Copies.arcs_from(self, here: Size) -> [Arc] { @arcs[here / @ticks] }
 
 // The copy that an arc leads to, unless that's before the first tick or after the last.
 pub fn Copies.end_of(self, here: Size, arc: Arc) -> Size? {
   there = here + arc.shift
-  if 0 <= there < @count { there } else { none }
+  if arc.first_end <= there < arc.first_end + @ticks { there } else { none }
 }
 
 // How many more units can go along an arc.
 pub fn Copies.room(self, here: Size, arc: Arc) -> Int {
-  units = @sent[@slot(here, arc)]
+  units = @sent[here + arc.slot_shift]
   if arc.is_undo { units } else { arc.capacity - units }
 }
 
@@ -108,11 +118,12 @@ pub fn Copies.room(self, here: Size, arc: Arc) -> Int {
 pub fn Copies.room_back(self, here: Size, arc: Arc) -> Int { arc.capacity - @room(here, arc) }
 
 pub fn Copies.send(edit self, here: Size, arc: Arc, units: Int) {
-  @sent[@slot(here, arc)] += if arc.is_undo { -units } else { units }
+  @sent[here + arc.slot_shift] += if arc.is_undo { -units } else { units }
 }
 
-fn Copies.slot(self, here: Size, arc: Arc) -> Int { here / @arcs.size * @row_size + arc.column }
-
 pub fn Copies.timetable(self, network: Network) -> List<List<Int>> {
-  List.filled_by(@count / @arcs.size, tick => copy @sent[tick * @row_size..][..network.edges.size])
+  List.filled_by(
+    @ticks,
+    tick => List.filled_by(network.edges.size, edge => @sent[edge * @ticks + tick]),
+  )
 }

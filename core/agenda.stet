@@ -4,6 +4,10 @@
 // guided search puts new nodes first, and moves through time only when it has no other way to reach
 // one.
 
+// After this many, a search goes on breadth first. It may be following one node far back in time,
+// while units are parked nearby at another.
+const guided_visits_per_node = 64
+
 // `visit` is the search's own number for it.
 type Entry { node: Size, visit: Size }
 
@@ -117,7 +121,7 @@ pub fn Agenda.add(edit self, node: Size, visit: Size) {
     @count_of(each) == (old self).count_of(each) + Int(each == visit)
   }
 
-  if not @is_guided {
+  if not @is_guided or visit >= guided_visits_per_node * @forward.size {
     @postponed.push_back(visit)
   } else if @has_seen(node) {
     @repeats.push_back(Entry { node, visit })

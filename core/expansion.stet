@@ -7,7 +7,7 @@
 import ./cut { Cut, has_exits, limits_deliveries }
 import ./flow { Flow, Move }
 import ./gathering { Gathering }
-import ./meter { Meter }
+import ./meter { Meter, work_per_tick }
 import ./network { Network }
 import ./rules { none_delivers_more, total_delivered }
 import ./search { Search, out_of_search_numbers }
@@ -226,7 +226,9 @@ fn Expansion.send_along(edit self, network: Network, take path: List<Move>) {
 
   @meter.spend(u64(path.size))
   has_sent = @flow.send_along(network, path)
-  if has_sent and path.size <= @spare_moves {
+
+  // A very long path could be repeated for many ticks, with no search to call for a gathering.
+  if has_sent and u64(path.size) <= work_per_tick(network) and path.size <= @spare_moves {
     @spare_moves -= path.size
     @paths.push(path)
   }

@@ -29,7 +29,7 @@ pub type Gathering {
   // The horizon at the last gathering.
   horizon: Int = -1,
   may_deliver: Bool = false,
-  is_spreading: Bool = false,
+  turn: u64 = 0,
 }
   claim every at in @pending { at < @stops.size }
 
@@ -75,11 +75,15 @@ pub fn Gathering.run(edit self, network: Network, edit flow: Flow, places: [Plac
   @horizon = flow.horizon()
 
   // Where the way is long mostly in time, each method frees units that the other can't, so they
-  // take turns.
-  @is_spreading =
-    not @is_spreading and places.last() is some(last) and last.distance > network.nodes.size
+  // take turns. The turns have no period, or one method might get all the large gatherings.
+  @turn = @turn +% 1
+  is_long = places.last() is some(last) and last.distance > network.nodes.size
   @load_up(network, flow, places)
-  if @is_spreading { @spread(network, edit flow) } else { @push(network, edit flow) }
+  if is_long and @turn.count_ones() % 2 == 1 {
+    @spread(network, edit flow)
+  } else {
+    @push(network, edit flow)
+  }
 }
 
 fn Gathering.load_up(edit self, network: Network, flow: Flow, places: [Place]) {

@@ -19,9 +19,12 @@ pub type Meter {
 
 pub fn Meter.new() -> Meter { Meter {} }
 
+pub fn work_per_tick(network: Network) -> u64 {
+  work_per_copy * u64(network.nodes.size + network.edges.size)
+}
+
 pub fn Meter.add_tick(edit self, network: Network) {
-  earned = work_per_copy * u64(network.nodes.size + network.edges.size)
-  @allowed = @allowed.saturating_sub(@spent).saturating_add(earned)
+  @allowed = @allowed.saturating_sub(@spent).saturating_add(work_per_tick(network))
   @spent = 0
   @gather_after = @allowed
 }

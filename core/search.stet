@@ -101,8 +101,8 @@ pub fn Search.find_path(edit self, network: Network, flow: Flow, is_guided: Bool
   none
 }
 
-// Lists the copies from which units could get to an exit, nearest first, until it has done `budget`
-// of work. It goes on past parked units.
+// Lists the copies from which units could get to an exit, nearest first. It stops once it has done
+// `budget` of work, and has gone well past the nearest supply.
 pub fn Search.survey(edit self, network: Network, flow: Flow, budget: u64) -> List<Place> {
   proved require flow.is_valid(network), flow.undelivered > 0, @tick_count() == flow.sent.size > 0
   proved require @is_settled(network, flow, flow.horizon() - 1)
@@ -114,11 +114,17 @@ pub fn Search.survey(edit self, network: Network, flow: Flow, budget: u64) -> Li
   @restart(proof_only(network), proof_only(flow), is_guided: false)
   spec restarted = self
   @start_at_exits(network, flow)
-  while @work() < budget and @agenda.next() is some(at) {
+  var limit: u64? = none
+  while @work() < (limit else u64.max_value()) and @agenda.next() is some(at) {
     invariant @is_running(network, flow) and @has_marks_of(restarted) and @has_exits(network)
     decreases @work_left()
 
-    if flow.reserve[@visits[at].move.node] == 0 { @reach_neighbors(network, flow, at) }
+    Move { tick, node, .. } = @visits[at].move
+    if limit is none and flow.supply_at(tick, node) > 0 {
+      limit = max(budget, @work().saturating_mul(4))
+    }
+
+    if flow.reserve[node] == 0 { @reach_neighbors(network, flow, at) }
   }
 
   proof @stays_settled(network, flow, old self, flow.horizon() - 1)

@@ -34,9 +34,20 @@ type Market {
 // with this curve.
 pub fn cheapest_timetable(network: Network, curve: [Int]) -> (List<List<Int>>, Prices) {
   var market = Market.new(network, curve), phase = 0
+  var next_review = 2, left_at_review = network.total_supply
   while market.units_left() > 0 {
     market.set_mirrored(phase % 2 == 0)
-    market.raise_prices()
+
+    // A search that has stalled tries a leap. That can undo some progress, so it's done ever more
+    // rarely.
+    if phase == next_review {
+      left = market.units_left()
+      if left_at_review - left <= left / 10 { market.leap(network.total_supply) }
+      left_at_review = market.units_left()
+      next_review *= 2
+    }
+
+    market.raise_prices(least: 1)
     market.use_fair_arcs()
     phase += 1
   }
@@ -78,17 +89,18 @@ type Offer { rise: Cost, at: Size }
 fn is_lower(one: Offer, other: Offer) -> Bool { one.rise < other.rise }
 
 // Raises each price just enough to give every surplus a fair way to a shortfall. This is Dijkstra's
-// search, run backward from the shortfalls.
-fn Market.raise_prices(edit self) {
+// search, run backward from the shortfalls. It ignores any room or shortfall of under `least`.
+fn Market.raise_prices(edit self, least: Int) {
   var rises = List.filled(@copies.count, Cost { travel: Int.max_value() })
   var offers = Heap<Offer>(), rise = Cost {}, unreached = @surplus.count(units => units > 0)
 
   // Most copies rise by as much as the one before, and needn't go through the heap.
-  var ready = @shortfalls()
+  var ready = @shortfalls().filter(here => @surplus[here] <= -least)
   for here in ready { rises[here] = rise }
 
   while unreached > 0 {
     here = ready.pop() else {
+      if offers.is_empty() and least > 1 { break }
       offer = offers.pop(is_lower) else panic("some timetable has this curve")
       rise = offer.rise
       if rises[offer.at] == rise { ready.push(offer.at) }
@@ -98,7 +110,7 @@ fn Market.raise_prices(edit self) {
     if @surplus[here] > 0 { unreached -= 1 }
     for arc in @copies.arcs_from(here) {
       there = @copies.end_of(here, arc) else continue
-      if rises[there] <= rise or @copies.room_back(here, arc) == 0 { continue }
+      if rises[there] <= rise or @copies.room_back(here, arc) < least { continue }
       needed = rise.plus(@prices[here]).minus(arc.cost).minus(@prices[there])
       if needed >= rises[there] { continue }
       rises[there] = needed
@@ -112,6 +124,35 @@ fn Market.raise_prices(edit self) {
 
   // The copies that weren't reached keep pace, so that no arc becomes cheaper than is fair.
   for here, needed in rises { @prices[here] = @prices[here].plus(min(needed, rise)) }
+}
+
+// A crowd that goes round a loop may pass a narrow way off it on each lap, and need a phase to fill
+// each of those. So this raises the prices as if there were only wide arcs, and then fills all the
+// narrow ones that are left cheaper than is fair. It does nothing if that's far worse than starting
+// again with the whole `supply`.
+fn Market.leap(edit self, supply: Int) {
+  prices_before = @prices
+  @raise_prices(least: 1 + @units_left() / 16)
+
+  var bargains = List<(Size, Arc)>(), surplus_after = @surplus.map(units => i128(units))
+  for here in 0..@copies.count {
+    for arc in @copies.arcs_from(here) {
+      there = @copies.end_of(here, arc) else continue
+      units = @copies.room(here, arc)
+      if units == 0 or @prices[here] <= @prices[there].plus(arc.cost) { continue }
+      bargains.push((here, arc))
+      surplus_after[here] -= units
+      surplus_after[there] += units
+    }
+  }
+
+  if surplus_after.sum(units => max(units, 0)) > supply.saturating_mul(8) {
+    @prices = prices_before
+    return
+  }
+
+  for (here, arc) in bargains { @copies.send(here, arc, @copies.room(here, arc)) }
+  @surplus = surplus_after.map(units => Int(units))
 }
 
 // Moves units in rounds, until no surplus has a fair way to a shortfall.

@@ -68,8 +68,8 @@ fn random_conveyor(edit rng: random.Rng, held: Int) -> Network {
 
 fn main() {
   var rng = random.new(1)
-  for _ in 0..4 {
-    _ = directions_within(a_few_seconds, random_conveyor(edit rng, held: 0))
+  for held in [0, 0, 0, 0, 1, 2, 4] {
+    _ = directions_within(a_few_seconds, random_conveyor(edit rng, held))
     _ = directions_within(a_few_seconds, random_rooms(edit rng))
   }
 

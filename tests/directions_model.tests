@@ -9,7 +9,7 @@ import graph
 import quickest { Network, give_directions, solve }
 import random
 import ./stewards { check_groups, check_routes }
-import ./venues { directions_for, travel_and_crossings }
+import ./venues { directions_for, travel_and_crossings, venue }
 
 // More than the crossings of any schedule here, so that travel always counts for more.
 const weight_of_travel = 1_000_000
@@ -134,6 +134,35 @@ test "supplies that nearly fill an Int get directions that cost the same for eac
     least = travel_and_crossings(small, expected.schedule)
     expect travel == i128(least.0) * factor and crossings == i128(least.1) * factor
   }
+}
+
+// Feeders that can hold a few units spill onto a loop that can't, which makes the search leap.
+fn conveyor(edit rng: random.Rng) -> Network {
+  feeders = 2 + rng.below(4)
+  var rooms: List<(Int, Int?)> = [(0, 0), (0, rng.below(4) / 3)]
+  var edges: List<(Int, Int, Int, Int)> = [
+    (0, 1, 1, 200),
+    (1, 0, 1 + rng.below(2), 200),
+    (0, feeders + 2, 1, 1),
+  ]
+  for feeder in 2..feeders + 2 {
+    rooms.push((20 + rng.below(20), rng.below(15)))
+    edges.push((feeder, rng.below(2), rng.below(2), 40))
+  }
+
+  venue(rooms, edges)
+}
+
+test "directions for conveyors have the least cost, even with supplies that nearly fill an Int" {
+  set_time_limit(120s)
+  var rng = random.new(u64(each(0..30)))
+  network = conveyor(edit rng)
+  schedule = directions_for(network).schedule
+  expect travel_and_crossings(network, schedule) == least_cost(network, schedule.delivered)
+
+  // The call checks its own cost.
+  large = scaled(network, Int.max_value() / network.total_supply)
+  expect directions_for(large).schedule.finish == schedule.finish
 }
 
 test "the same network always gets the same directions" (seed: u64) {

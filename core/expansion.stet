@@ -228,7 +228,8 @@ fn Expansion.send_along(edit self, network: Network, take path: List<Move>) {
   has_sent = @flow.send_along(network, path)
 
   // A very long path could be repeated for many ticks, with no search to call for a gathering.
-  if has_sent and u64(path.size) <= work_per_tick(network) and path.size <= @spare_moves {
+  is_too_long = u64(path.size) > work_per_tick(network) and @meter.budget() is not none
+  if has_sent and not is_too_long and path.size <= @spare_moves {
     @spare_moves -= path.size
     @paths.push(path)
   }

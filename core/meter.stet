@@ -17,7 +17,9 @@ pub type Meter {
   gather_after: u64 = 0,
 }
 
-pub fn Meter.new() -> Meter { Meter {} }
+// A gathering can leave units parked far apart, so a short spell of long searches shouldn't start
+// one. The usual head start is worth a fraction of a second.
+pub fn Meter.new(head_start: u64 = 30_000_000) -> Meter { Meter { allowed: head_start } }
 
 pub fn work_per_tick(network: Network) -> u64 {
   work_per_copy * u64(network.nodes.size + network.edges.size)

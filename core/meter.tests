@@ -1,5 +1,5 @@
 test "work that a tick doesn't use is saved, and a gathering puts off the next" {
-  var network = Network.new(), meter = Meter.new()
+  var network = Network.new(), meter = Meter.new(head_start: 0)
   _ = network.add_exit()
   for _ in 0..10 { meter.add_tick(network) }
 

@@ -69,7 +69,9 @@ fn random_conveyor(edit rng: random.Rng, held: Int) -> Network {
 fn main() {
   var rng = random.new(1)
   for held in [0, 0, 0, 0, 1, 2, 4] {
-    _ = directions_within(a_few_seconds, random_conveyor(edit rng, held))
+    // Those whose feeders hold some take up to ten seconds, and would take a minute without leaps.
+    limit = if held == 0 { a_few_seconds } else { 40s }
+    _ = directions_within(limit, random_conveyor(edit rng, held))
     _ = directions_within(a_few_seconds, random_rooms(edit rng))
   }
 

@@ -4,7 +4,7 @@
 import quickest { Network, give_directions, solve }
 import random
 import tasks
-import ./venues { with_priorities }
+import ./venues { venue, with_priorities }
 
 // Returns the finish, and fails if the search needs more than 500 bytes for each copy of a node or
 // an edge, plus a megabyte.
@@ -90,4 +90,15 @@ test "directions along one long edge fit in memory" {
   street = network.add_exit()
   _ = network.add_edge(room, street, transit: 20_000, capacity: Int.max_value())
   check_memory_of_directions(network, 20_000)
+}
+
+// These take enough ticks for the search to gather units from all of them.
+test "long queues at a shared door fit in memory" {
+  set_time_limit(120s)
+  network = venue(
+    [(270_000, none), (30_000, none), (0, none)],
+    [(0, 2, 1, 10), (1, 2, 1, 1), (2, 3, 1, 10)],
+  )
+  expect finish_within_memory(network, 30_001) == 30_001
+  check_memory_of_directions(network, 30_001)
 }

@@ -355,8 +355,7 @@ test "generated networks of up to 50 nodes agree with the plain version at every
   check(crowded_network(edit rng), rng.below(60))
 }
 
-// A few large crowds share narrow doors, so the search gathers units, and parks them on their way.
-// Some rooms start over their limit, and some can hold nobody.
+// A few large crowds share narrow doors. Some rooms start over their limit, and some hold nobody.
 pub fn queuing_network(edit rng: random.Rng) -> Network {
   var network = Network.new()
   rooms = 2 + rng.below(5)

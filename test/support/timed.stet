@@ -3,7 +3,7 @@
 import quickest { Directions, Network, Schedule, give_directions, solve }
 import tasks
 
-// Calls that are held to this take two seconds or less, so a slower machine has room to spare.
+// Calls that are held to this take four seconds or less, so a slower machine has room to spare.
 pub const a_few_seconds = 15s
 
 pub fn schedule_within(limit: Duration, network: Network) -> Schedule {

@@ -161,13 +161,10 @@ fn Expansion.repeat_paths(edit self, network: Network) {
   @spare_moves = i128(network.nodes.size + network.edges.size) * @flow.sent.size
   earlier = replace(edit @paths, [])
   for path in earlier {
-    invariant are_paths(network, @flow, last, earlier)
-
     spec before = @flow
     @keep_parked_in_step(network, path[0])
     proof paths_stay_paths(network, before, @flow, last, earlier)
     @send_along(network, a_tick_later(proof_only(network), proof_only(@flow), path))
-    proof paths_stay_paths(network, before, @flow, last, earlier)
   }
 }
 
@@ -183,7 +180,6 @@ fn Expansion.keep_parked_in_step(edit self, network: Network, start: Move) {
   if @flow.end_of(network, wait) is none { return }
   _ = @flow.advance(network, wait, most: @flow.undelivered)
   proof stays_best(network, old @flow, @flow, @flow.horizon() - 1)
-  proof paths_stay_paths(network, old @flow, @flow, @flow.horizon(), @paths)
 }
 
 fn a_tick_later(network: ProofOnly<Network>, flow: ProofOnly<Flow>, path: [Move]) -> List<Move> {

@@ -143,8 +143,6 @@ pub fn Flow.new(network: Network) -> Flow {
   var reserve = List<Int>(), parked = List<Tally>()
   for node, place in network.nodes {
     invariant reserve.size == node and parked.size == node
-    invariant reserve.sum() + parked.sum(each => each.total())
-      == network.nodes[..node].sum(done => done.supply)
     invariant every done in 0..node {
       0 <= reserve[done] <= most_waiting(network, done)
         and parked[done].size() <= 1
@@ -238,7 +236,6 @@ pub fn Flow.send_along(edit self, network: Network, path: [Move]) -> Bool {
   if amount == 0 { return false }
 
   @pick_up(proof_only(network), path[0], amount)
-  prove every move in path { amount <= @room(network, move) }
   for at, move in path {
     invariant @has_shape(network) and @sent.size == old @sent.size and @keeps_limits(network)
 
@@ -410,16 +407,6 @@ fn fill_in_waiting(edit waiting: List<List<Int>>, node: Size, drawn: Tally) {
   var later = 0
   for tick in reverse 0..waiting.size {
     invariant later == drawn.after(tick - 1)
-    invariant waiting.size == old waiting.size and every done, row in waiting {
-      row.size == (old waiting)[done].size and every each, units in row {
-        units
-          == if each == node and done >= tick {
-            drawn.after(done)
-          } else {
-            (old waiting)[done][each]
-          }
-      }
-    }
 
     waiting[tick][node] = later
     later += drawn.at(tick)

@@ -105,8 +105,6 @@ fn Gathering.load_up(edit self, network: Network, flow: Flow, places: [Place]) {
   @stops.clear()
   @positions.grow_to(flow.sent.size, List.filled(network.nodes.size, 0))
   for at, place in places {
-    invariant @is_running(network, flow.sent.size)
-
     load = min(flow.supply_at(place.tick, place.node), most)
     @positions[place.tick][place.node] = at
     @stops.push(Stop { place, rank: place.distance, load })
@@ -128,7 +126,6 @@ fn Gathering.push(edit self, network: Network, edit flow: Flow) {
   }
 
   while work_left > 0 and @pending.pop_front() is some(at) {
-    invariant @is_running(network, flow.sent.size) and flow.follows_from(network, old flow)
     decreases work_left
 
     work_left = work_left.saturating_sub(@work_at(at))
@@ -136,15 +133,9 @@ fn Gathering.push(edit self, network: Network, edit flow: Flow) {
   }
 
   // Units that found the exits full have wandered off by now. One sweep brings them back.
-  for at in 0..@stops.size {
-    invariant @is_running(network, flow.sent.size)
-
-    @stops[at].rank = @stops[at].place.distance
-  }
+  for at in 0..@stops.size { @stops[at].rank = @stops[at].place.distance }
 
   for at in reverse 0..@stops.size {
-    invariant @is_running(network, flow.sent.size) and flow.follows_from(network, old flow)
-
     if @stops[at].load > 0 { @pass_on(network, edit flow, at) }
   }
 }
@@ -163,8 +154,6 @@ fn Gathering.pass_on(edit self, network: Network, edit flow: Flow, at: Size) {
 
   var next_rank = stuck
   for position in 0..@steps[node].size {
-    invariant @is_running(network, flow.sent.size) and flow.follows_from(network, old flow)
-
     move = Move { tick, node, step: @steps[node][position] }
     to = @open_end(network, flow, move) else continue
     if @stops[to].rank < @stops[at].rank {
@@ -194,9 +183,6 @@ fn Gathering.spread(edit self, network: Network, edit flow: Flow) {
   order = @by_rank_and_tick()
   var first = 0
   for last, at in order {
-    invariant @is_running(network, flow.sent.size) and flow.follows_from(network, old flow)
-    invariant 0 <= first <= last and every each in order { each < @stops.size }
-
     if order.get(last + 1) is some(next) and @stops[next].rank == @stops[at].rank { continue }
     @spread_within(network, edit flow, order[first..=last])
     first = last + 1
@@ -222,17 +208,9 @@ fn Gathering.spread_within(edit self, network: Network, edit flow: Flow, level: 
   claim @is_running(network, flow.sent.size) and @stops.size == old @stops.size
   claim flow.follows_from(network, old flow)
 
-  for at in reverse level {
-    invariant @is_running(network, flow.sent.size) and flow.follows_from(network, old flow)
+  for at in reverse level { @carry(network, edit flow, at, but_not: :wait) }
 
-    @carry(network, edit flow, at, but_not: :wait)
-  }
-
-  for at in level {
-    invariant @is_running(network, flow.sent.size) and flow.follows_from(network, old flow)
-
-    @carry(network, edit flow, at, but_not: :undo_wait)
-  }
+  for at in level { @carry(network, edit flow, at, but_not: :undo_wait) }
 }
 
 // Ranks each stop by the fewest edges that lead from it to an exit, with any amount of waiting.
@@ -242,21 +220,15 @@ fn Gathering.rank_by_edges(edit self, network: Network, flow: Flow) {
   claim @is_running(network, flow.sent.size)
 
   for at in 0..@stops.size {
-    invariant @is_running(network, flow.sent.size)
-
     if @stops[at].rank == 1 { @pending.push_back(at) }
     if @stops[at].rank > 1 { @stops[at].rank = stuck }
   }
 
   // A stop can be pending twice: it's reached by an edge, and then found to be nearer by waiting.
   for _ in 0..2 * @stops.size {
-    invariant @is_running(network, flow.sent.size)
-
     at = @pending.pop_front() else return
     Place { tick, node, .. } = @stops[at].place
     for position in 0..@steps[node].size {
-      invariant @is_running(network, flow.sent.size)
-
       step = @steps[node][position]
       from = @end_of(network, flow, Move { tick, node, step }) else continue
       rank = @stops[at].rank.saturating_add(edges_in(step))
@@ -282,8 +254,6 @@ fn Gathering.carry(edit self, network: Network, edit flow: Flow, at: Size, but_n
 
   Place { tick, node, .. } = @stops[at].place
   for position in 0..@steps[node].size {
-    invariant @is_running(network, flow.sent.size) and flow.follows_from(network, old flow)
-
     if @stops[at].load == 0 { return }
     move = Move { tick, node, step: @steps[node][position] }
     to = @open_end(network, flow, move) else continue

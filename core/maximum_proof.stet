@@ -170,7 +170,6 @@ pub proof fn Flow.meets_capacity(self, network: Network, region: Region, cut: Cu
   claim cut.allows(network, last, total_delivered(network, @sent, last))
 
   flow = @unparked(network)
-  prove flow.is_stopped_by(network, region, last)
   prove every tick in 0..=last { is_filled(network, cut, flow.attempt(), tick) } by {
     flow.fills_tick(network, region, cut, last, tick)
   }

@@ -38,10 +38,7 @@ proof fn delivers_as_many(network: Network, before: Flow, after: Flow, tick: Int
   require after.undelivered == before.undelivered, tick >= 0
   claim total_delivered(network, after.sent, tick) == total_delivered(network, before.sent, tick)
 
-  if tick >= before.sent.size - 1 {
-    before.delivers_the_rest(network, tick)
-    after.delivers_the_rest(network, tick)
-  }
+  if tick >= before.sent.size - 1 { before.delivers_the_rest(network, tick) }
 }
 
 fn Flow.unparked(self, network: Network) -> Flow {
@@ -60,8 +57,8 @@ fn Flow.unparked(self, network: Network) -> Flow {
   }
 
   loop {
+    // Sending a unit back changes no delivery.
     invariant flow.follows_from(network, self) and flow.undelivered == @undelivered
-    invariant every units in flow.reserve { units == 0 }
     decreases flow.activity()
 
     proof flow.activity_is_not_negative(network)
@@ -84,10 +81,6 @@ fn Flow.park_reserve(edit self, network: Network, node: Size) {
 
   amount = @reserve[node]
   @draw(proof_only(network), 0, node, amount)
-  prove every region: Region {
-    if (old self).fills(network, region) { @fills(network, region) and not region.has((0, node)) }
-  }
-
   @park(proof_only(network), 0, node, amount)
 }
 
@@ -104,11 +97,7 @@ fn Flow.find_way_back(self, network: Network) -> Move? {
   }
 
   for tick in 0..@sent.size {
-    invariant every done in 0..tick { @has_no_way_back(network, done) }
-
     for edge, link in network.edges {
-      invariant every done in 0..edge { @parks_none_by(network, tick, done) }
-
       if link.transit <= tick
           and @sent[tick - link.transit][edge] > 0
           and @parked[link.to].at(tick) > 0 {
@@ -117,10 +106,6 @@ fn Flow.find_way_back(self, network: Network) -> Move? {
     }
 
     for node in 0..network.nodes.size {
-      invariant every done in 0..node {
-        @parked_at(tick, done) == 0 or @waiting_at(tick - 1, done) == 0
-      }
-
       if tick > 0 and @waiting[tick - 1][node] > 0 and @parked[node].at(tick) > 0 {
         return Move { tick, node, step: :undo_wait }
       }
@@ -178,7 +163,6 @@ proof fn Flow.parks_only_at_start(self, network: Network, node: Size, last: Int)
 
   if last > 0 { @parks_only_at_start(network, node, last - 1) }
   if @parked_at(last, node) > 0 {
-    prove every edge in 0..network.edges.size { rules.gain(network, @sent, last, node, edge) <= 0 }
     prove units_at(network, @sent, last, node) <= units_at(network, @sent, last - 1, node)
   }
 }

@@ -334,7 +334,6 @@ fn check_priorities(network: Network, ticks: Size, groups: [Group]) -> Bool {
   priorities = groups.map(group => network.nodes[group.start].priority)
   ranked = List.filled_by(groups.size, at => at).sorted_by(at => -priorities[at])
   var last_left = List.filled(network.nodes.size, List.filled(ticks + 1, 0)), noted = 0
-  prove every at in 0..groups.size { ranked.has(at) }
   for rank, at in ranked {
     // The first `noted` groups are in the table, and those done give way to all that outrank them.
     invariant noted <= ranked.size
@@ -391,6 +390,7 @@ fn check_ways_out(network: Network, ticks: Size, groups: [Group]) -> Bool {
   var longest = List.filled(network.nodes.size, List.filled(ticks, Length {})), noted = 0
   prove every at in 0..groups.size { ranked.has(at) }
   for rank, at in ranked {
+    // The first `noted` groups are in the table, and those done yield to all that outrank them.
     invariant noted <= ranked.size and every urgent in ranked[..noted] {
       are_ways_noted(network, lengths, longest, groups[urgent])
     }
@@ -427,12 +427,6 @@ fn note_ways(network: Network, lengths: [Length], edit longest: List<List<Length
   }
 
   for at, step in group.steps {
-    invariant every done in 0..at { is_way_noted(network, lengths, longest, group, done) }
-    invariant longest.size == old longest.size and every node, row in longest {
-      row.size == (old longest)[node].size
-        and every tick, length in row { length >= (old longest)[node][tick] }
-    }
-
     edit length = longest[stay_before(network, group, at).node][step.tick]
     if length < lengths[step.edge] { length = lengths[step.edge] }
   }

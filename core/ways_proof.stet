@@ -68,8 +68,6 @@ proof fn no_way_is_shorter(network: Network, distances: [Length], node: Size, wa
 
   if way.first() is some(edge) {
     no_way_is_shorter(network, distances, network.edges[edge].to, way[1..])
-    prove transit_along(network, way)
-      == transit_of(network, edge) + transit_along(network, way[1..])
   }
 }
 

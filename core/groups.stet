@@ -19,6 +19,8 @@ pub data Group { start: Size, units: Int, steps: List<Step>, exit: Size, out_at:
 // the same steps.
 type Party { start: Size, units: Int, steps: List<Step> }
 
+fn Party.priority(self, network: Network) -> Int { network.nodes[@start].priority }
+
 // A party in a queue. `number` counts the parties that joined any queue before it.
 type Queued { party: Party, arrived: Int, priority: Int, number: Int }
 
@@ -91,7 +93,7 @@ fn Crowd.new(network: Network, ticks: Size) -> Crowd {
 }
 
 fn Crowd.join_queue(edit self, network: Network, node: Size, take party: Party, arrived: Int) {
-  priority = network.nodes[party.start].priority
+  priority = party.priority(network)
   @queues[node].push(Queued { party, arrived, priority, number: @next_number }, goes_before)
   @next_number += 1
   @to_serve.push(node)
@@ -104,14 +106,17 @@ fn Crowd.join_queue(edit self, network: Network, node: Size, take party: Party, 
 fn Crowd.serve(edit self, network: Network, tick: Size, node: Size) {
   if @expected[node] > 0 or @due[node].is_empty() { return }
 
-  // Parties are taken from the end of this list: the most urgent, and then the first in the queue.
   var leaving = take_front(edit @queues[node], @due[node].sum(departure => departure.units))
-  leaving.reverse()
-  leaving.sort_by(party => network.nodes[party.start].priority)
-
   var departures = replace(edit @due[node], [])
-  departures.sort_by(departure => @ways_out[departure.edge])
-  for departure in departures {
+
+  // These are paired off from their ends. Unless priorities differ, any pairing will do.
+  leaving.reverse()
+  if leaving.any(party => party.priority(network) != leaving[0].priority(network)) {
+    leaving.sort_by(party => party.priority(network))
+    departures.sort_with((one, other) => @ways_out[one.edge] > @ways_out[other.edge])
+  }
+
+  for departure in reverse departures {
     var room = departure.units
     while room > 0 {
       var party = leaving.pop() else panic("there's a unit for each departure")

@@ -140,3 +140,13 @@ test "a way out may take longer than an Int can count" {
   )
   expect directions_for(with_priorities(network, [1])).routes.map(route => route.edges) == [[3]]
 }
+
+// At a hundred times this size, sending the wards down the corridor takes ten times as long.
+test "many small wards take a direct edge and not an equal corridor, with a priority or without" {
+  var rooms: List<(Int, Int?)> = List.filled(5, (10, none))
+  var edges = List.filled_by(5, ward => (Int(ward), 6, 1, 1))
+  rooms.append([(50, none), (0, none), (0, none), (0, none)])
+  edges.append([(5, 6, 1, 5), (6, 9, 3, 5), (6, 7, 1, 5), (7, 8, 1, 5), (8, 9, 1, 5)])
+  found = directions_for(with_priorities(venue(rooms, edges), List.filled(5, each(0, 1))))
+  expect found.routes.all(route => route.edges.has(6) == (route.start < 5))
+}

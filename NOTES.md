@@ -32,7 +32,9 @@ None.
 - Priorities can only change the groups and routes. They may cost the time of any steps that they add to the groups, but nothing else noticeable.
 - No two groups have the same steps. They're in order of starting node, then of the tick at which they're out, then of their steps, by edge and then tick.
 - There's one route for each list of edges that a group follows. Routes are in order of starting node, then most units first, then of their edges.
-- Directions for a stadium of 64 sections of 900 take a minute at most. Long queues needn't be quicker than they are.
+- Directions for a stadium of 64 sections of 900 take a minute at most.
+- Either call takes only a few seconds for a few rooms with very long queues, a conveyor loop, thousands of rooms that empty into one hall, a backlog on a very long edge, and networks like them.
+- `solve` takes half a minute at most for the benchmark's halls with uneven capacities.
 - Parallel edges, edges from a node to itself, edges of capacity 0 and edges out of an exit are all accepted. The last two are never used.
 - A supply with no route to an exit isn't an input error. It gives the result that the horizon limit was reached.
 - Two opposite edges don't share a capacity.

@@ -119,17 +119,25 @@ The search adds a copy of the network for each tick, and stops at the finish, at
 
 | Network | Nodes | Edges | Ticks | `solve` | `give_directions` |
 |-|-:|-:|-:|-:|-:|
-| A full floor | 904 | 3,484 | 735 | 0.1 s | 35 s |
-| A few crowded halls on that floor | 904 | 3,484 | 771 | 3 s | 40 s |
-| A district | 10,012 | 39,612 | 959 | 4 s | over 3 minutes, and 1.3 GB |
-| A long queue | 5 | 9 | 833,339 | 0.4 s | 3 s, and 670 MB |
-| A burst held in a line of buffers | 12 | 11 | 10,010 | 14 s | 14 s |
-| Two rooms that share a hall | 4 | 3 | 20,001 | 8 s | 8 s |
-| Many rooms around one exit | 20,001 | 20,000 | 1 | 2 s | 2 s |
+| A full floor | 904 | 3,484 | 735 | 0.1 s | 40 s |
+| A few crowded halls on that floor | 904 | 3,484 | 771 | 4 s | 30 s |
+| Those halls in thousandths, with uneven capacities | 904 | 3,484 | 709 | 5 s | 2 minutes |
+| A tangle | 2,000 | 7,980 | 514 | 0.2 s | 80 s |
+| A district | 10,012 | 39,612 | 959 | 5 s | many minutes |
+| A long queue | 5 | 9 | 833,339 | 0.6 s | 3 s, and 680 MB |
+| A burst held in a line of buffers | 12 | 11 | 10,010 | 1 s | 1 s |
+| Two rooms that share a hall | 4 | 3 | 20,001 | 0.2 s | 0.3 s |
+| Many rooms around one exit | 20,001 | 20,000 | 1 | 0.1 s | 0.1 s |
 
-The last three are the slow kinds. When units wait a long time on their way, the time grows with the square of the ticks. That can happen wherever two supplies share a route, even with no waiting limits. It can also grow with the square of the edges that meet at one node.
+Either call takes about a second or less for each of these, which are in test/: a stadium of 64 sections of 900, three rooms of 60,000, a conveyor with 300 feeders, 2,000 rooms that empty into one hall, and a backlog of 500,000 on a trip of 86,400 ticks.
 
-`give_directions` runs `solve`, and then a second search, which takes far longer where there are many routes of different lengths to choose from. A stadium of 64 sections of 900, over 846 ticks, takes about a second. Priorities make little difference to the time.
+**These kinds are still slow:**
+- **Directions where there are many routes of different lengths,** as on the floors and the tangle above. `give_directions` runs `solve`, and then a second search, which can take hundreds of times as long. Uneven capacities make that about four times worse.
+- **A few large crowds that compete for a large floor.** `solve` takes up to 10 s on other layouts of the halls above.
+- **Very long queues that several doors draw on.** A few rooms with narrow passages, over 100,000 ticks, usually take about a second. But one random layout in fifty took over 3 s, and the worst of 400 took 15 s. 2,000 rooms that share two halls take 5 to 10 s.
+- **A loop whose feeders can each hold a few units.** With 400 feeders, directions take up to 10 s.
+
+In these kinds, time can grow faster than the size does. Directions also take time and memory for each step of each group. Priorities can add steps, by sending many small groups along a way of many edges, but cost nothing else noticeable.
 
 ## What's proved and tested
 No proof here says how much time or memory a call takes, and all of them suppose that neither runs out. They also rest on the definitions being what you mean. core/rules.stet defines a schedule and its limits, and is tested against a model that doesn't use it. Bottlenecks, groups, ways out and routes are defined in core/bottleneck.stet, core/trips.stet, core/ways.stet and core/routes.stet.
@@ -155,7 +163,7 @@ No proof here says how much time or memory a call takes, and all of them suppose
 - The same network always gives the same answer.
 - A refusal gives the right case of `InvalidInput`.
 - Memory grows with (nodes + edges) × ticks. tests/memory.tests allows 500 bytes for each, and a megabyte besides.
-- test/large.stet solves one network of 10,000 nodes and one of 833,000 ticks, within 20 s each. Much smaller ones of other shapes can take minutes, and no test holds `solve` to the times above.
+- The scripts in test/ limit the time for one network of 10,000 nodes, one of 833,000 ticks and the uneven halls, and for random uneven floors, crowded halls and long edges. Their limits are several times what each takes, and other shapes may be slower.
 
 ### `give_directions`
 **Checked on every call.** Its searches for the least travel and the shortest ways out aren't proved, and nor is the forming of groups. So it checks them, and would panic if any were wrong. It's proved that any directions that it returns keep these rules:
@@ -177,4 +185,4 @@ No proof here says how much time or memory a call takes, and all of them suppose
 - Priorities change no schedule, no bottleneck and no answer of `solve`.
 - If all units have the same priority, the directions are those with none.
 - Memory keeps the bound for `solve`. tests/memory.tests adds 200 bytes for each group and route, and 50 for each of their steps and edges.
-- test/stadium.stet gives directions for the stadium within a minute, with priorities and without.
+- test/stadium.stet gives directions for the stadium within a minute, with priorities and without. Other scripts there allow 15 s for rooms, halls, long edges and conveyors, or 40 s if a conveyor's feeders can hold units.

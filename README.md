@@ -134,8 +134,8 @@ Either call takes about a second or less for each of these, which are in test/: 
 **These kinds are still slow:**
 - **Directions where there are many routes of different lengths,** as on the floors and the tangle above. `give_directions` runs `solve`, and then a second search, which can take hundreds of times as long. Uneven capacities make that about four times worse.
 - **A few large crowds that compete for a large floor.** `solve` takes up to 10 s on other layouts of the halls above.
-- **Very long queues that several doors draw on.** A few rooms with narrow passages, over 100,000 ticks, usually take about a second. But one random layout in fifty took over 3 s, and the worst of 400 took 15 s. 2,000 rooms that share two halls take 5 to 10 s.
-- **A loop whose feeders can each hold a few units.** With 400 feeders, directions take up to 10 s.
+- **Very long queues that several doors draw on.** A few rooms with narrow passages, over 100,000 ticks, usually take about a second. But one random layout in fifty took over 3 s, and the worst of 400 took 16 s. 2,000 rooms that share two halls take 5 to 10 s.
+- **A loop whose feeders can each hold a few units.** With 400 feeders, directions can take about 10 s.
 
 In these kinds, time can grow faster than the size does. Directions also take time and memory for each step of each group. Priorities can add steps, by sending many small groups along a way of many edges, but cost nothing else noticeable.
 

@@ -42,6 +42,7 @@ demo/main.stet clears a theater and prints its whole schedule, and its routes. B
 ## The network
 - Quantities and times are whole numbers. Nodes, edges and ticks are numbered from 0.
 - An edge goes one way. Up to `capacity` units can set out in each tick. They arrive `transit` ticks later, which may be 0, and can go on in that same tick.
+- **Warning: opposite edges don't share a capacity.** A schedule may use both in the same tick, and so overfill a real two-way corridor.
 - A `waiting_limit` is how many units may stay at a node from one tick to the next, **including its own supply**. Units that pass straight through don't count. By default there's no limit.
 - **Warning: a node that starts over its waiting limit has to shed the excess at once.** A room of 100 with a limit of 20 never empties unless 80 can leave at tick 0. If its own crowd may stay, give it a limit of at least its supply.
 - A `priority` says how urgent a node's supply is, and higher is more urgent. By default it's 0. It only matters to [directions](#priorities).
@@ -70,6 +71,8 @@ demo/main.stet clears a theater and prints its whole schedule, and its routes. B
 | `holds_forever` | If true, no later horizon would deliver more. If false, one may or may not. |
 
 Where several bottlenecks are equally tight, you get the one nearest the exits, so widening it may only reveal the next.
+
+**Warning: if a room starts too far over its waiting limit, `at_most` doesn't mean that any schedule keeps the limits.** It's the most that could get out if the units left behind took up no room.
 
 ## Directions
 `give_directions` has the same refusals, finish, arrival curve and bottleneck as `solve`. It returns `:finished(directions)`, with a `schedule`, a `bottleneck`, `groups` and `routes`, or else `:horizon_reached(bottleneck)`. For the network above:

@@ -41,5 +41,19 @@ test "a negative priority is refused, and takes up no supply or number" {
   expect network.add_node(supply: 4) == 1
 }
 
+expect "{InvalidInput.negative_supply(-1)}" == "a supply can't be negative, but this one is -1"
+
+expect "{InvalidInput.negative_waiting_limit(-2)}"
+  == "a waiting limit can't be negative, but this one is -2"
+
+expect "{InvalidInput.negative_transit(-3)}"
+  == "a transit time can't be negative, but this one is -3"
+
+expect "{InvalidInput.negative_capacity(-4)}" == "a capacity can't be negative, but this one is -4"
+
+expect "{InvalidInput.negative_horizon_limit(-5)}"
+  == "the horizon limit can't be negative, but it is -5"
+
+expect "{InvalidInput.total_supply_too_large}" == "the supplies add up to more than an Int can hold"
 expect "{InvalidInput.negative_priority(-1)}" == "a priority can't be negative, but this one is -1"
 expect "{InvalidInput.unknown_node(9)}" == "the network has no node 9"

@@ -135,6 +135,13 @@ test "a network with no supply needs no directions" {
   expect found.groups.is_empty() and found.routes.is_empty()
 }
 
+test "directions that take no time need no horizon" {
+  found = directions_for(venue([(7, none)], [(0, 1, 0, 7)]), horizon_limit: 0)
+  expect found.schedule.finish == 0 and found.bottleneck is none
+  expect found.groups == [group(start: 0, units: 7, [(0, 0)], exit: 1, out_at: 0)]
+  expect found.routes == [Route { start: 0, edges: [0], units: 7, first_departure: 0, last_out: 0 }]
+}
+
 // A ring of concourse nodes, each with its own section. Every eighth has a gate to the exit.
 fn stadium(sections: Int, crowd: Int) -> Network {
   var network = Network.new()

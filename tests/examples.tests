@@ -1,6 +1,7 @@
 // Small networks whose answers were worked out by hand.
 
-import quickest { Bottleneck, FullEdge, FullNode, Network, Plan, Ticks, solve }
+import quickest { Bottleneck, FullEdge, FullNode, Network, Plan, Ticks, give_directions, solve }
+import ./venues { directions_for, venue }
 
 fn plan_for(network: Network, horizon_limit: Int = 100) -> Plan {
   :finished(plan) = solve(network, horizon_limit) else panic("it didn't finish")
@@ -14,6 +15,10 @@ fn obstacle_in(network: Network, horizon_limit: Int) -> Bottleneck {
 
 fn full_edge(edge: Size, first: Size, last: Size) -> FullEdge {
   FullEdge { edge, ticks: Ticks { first, last } }
+}
+
+fn full_node(node: Size, first: Size, last: Size) -> FullNode {
+  FullNode { node, ticks: Ticks { first, last } }
 }
 
 // Node 0 is a room, and node 1 is the exit.
@@ -94,7 +99,7 @@ test "a waiting limit can force a slower route" {
 
   found = plan.bottleneck else panic("there's no bottleneck")
   expect found.at_most == 4 and found.full_edges == [full_edge(1, 1, 1)]
-  expect found.full_nodes.has(FullNode { node: 1, ticks: Ticks { first: 1, last: 1 } })
+  expect found.full_nodes.has(full_node(1, 1, 1))
 }
 
 test "with nothing to move, or no distance to go, the finish is tick 0" {
@@ -132,10 +137,7 @@ test "no horizon helps a crowd that has nowhere to wait" {
   found = obstacle_in(station(3), Int.max_value())
   expect found.holds_forever and found.at_most == 4
   expect found.full_edges == [full_edge(1, 1, 1)]
-  expect found.full_nodes == [
-    FullNode { node: 0, ticks: Ticks { first: 0, last: 0 } },
-    FullNode { node: 1, ticks: Ticks { first: 1, last: 1 } },
-  ]
+  expect found.full_nodes == [full_node(0, 0, 0), full_node(1, 1, 1)]
 }
 
 test "a long quiet spell isn't mistaken for a dead end" {
@@ -227,4 +229,27 @@ test "a room of 100 with a limit of 20 never empties unless 80 can leave at tick
   } else {
     expect obstacle_in(network, 100).holds_forever
   }
+}
+
+test "a room far over its limit has an `at_most`, though no schedule keeps the limits" {
+  network = venue([(100, 20)], [(0, 1, 1, 5)])
+  found = obstacle_in(network, 100)
+  expect found.at_most == 25 and found.holds_forever
+  expect found.full_edges == [full_edge(0, 0, 0)] and found.full_nodes == [full_node(0, 0, 0)]
+  expect found.held_nodes == [0] and found.cleared_nodes.is_empty()
+  expect give_directions(network, 100) == :horizon_reached(found)
+}
+
+test "a door that's full on every other tick is listed once for each of them" {
+  network = venue([(3, 0), (0, 0)], [(0, 1, 1, 3), (1, 0, 1, 3), (0, 2, 1, 1)])
+  plan = plan_for(network)
+  expect plan.schedule.delivered == [0, 1, 1, 2, 2, 3]
+
+  found = plan.bottleneck else panic("there's no bottleneck")
+  expect found.horizon == 4 and found.at_most == 2 and not found.holds_forever
+  expect found.full_edges == [full_edge(2, 0, 0), full_edge(2, 2, 2)]
+  expect found.full_nodes == [full_node(0, 0, 0), full_node(0, 2, 2), full_node(1, 1, 1)]
+
+  directions = directions_for(network, 100)
+  expect directions.schedule.delivered == plan.schedule.delivered and directions.bottleneck == found
 }

@@ -132,6 +132,45 @@ test "the queue says when, and priority says which way" {
   ]
 }
 
+test "the ward gets the nearer of two exits, and nobody goes on from one to the other" {
+  var network = Network.new()
+  ward = network.add_node(supply: 1, waiting_limit: 0, priority: 1)
+  office = network.add_node(supply: 1, waiting_limit: 0)
+  hall = network.add_node(waiting_limit: 0)
+  front = network.add_exit()
+  back = network.add_exit()
+  _ = network.add_edge(ward, hall, transit: 1, capacity: 1)
+  _ = network.add_edge(office, hall, transit: 1, capacity: 1)
+  _ = network.add_edge(hall, front, transit: 4, capacity: 1)
+  _ = network.add_edge(hall, back, transit: 2, capacity: 1)
+  alley = network.add_edge(back, front, transit: 0, capacity: 1)
+  found = directions_for(network, 100)
+  expect found.groups == [
+    group(start: ward, units: 1, [(0, 0), (3, 1)], exit: back, out_at: 3),
+    group(start: office, units: 1, [(1, 0), (2, 1)], exit: front, out_at: 5),
+  ]
+  expect found.schedule.departures.all(row => row[alley] == 0)
+}
+
+test "an urgent unit can be the first to leave, and the last out" {
+  network =
+    venue([(2, 0), (1, 0), (0, 1)], [(0, 2, 1, 2), (1, 2, 1, 1), (2, 3, 1, 1), (2, 3, 5, 1)])
+  expect directions_for(with_priorities(network, [1]), 100).groups == [
+    group(start: 0, units: 1, [(0, 0), (2, 1)], exit: 3, out_at: 2),
+    group(start: 0, units: 1, [(0, 0), (3, 1)], exit: 3, out_at: 6),
+    group(start: 1, units: 1, [(1, 0), (2, 2)], exit: 3, out_at: 3),
+  ]
+}
+
+test "a node's own supply yields the near door, whichever door is added first" {
+  (first, second, near, far) = each((5, 1, 2, 1), (1, 5, 1, 2))
+  network = venue([(1, 0), (1, 0)], [(0, 1, 0, 1), (1, 2, first, 1), (1, 2, second, 1)])
+  expect directions_for(with_priorities(network, [1]), 100).groups == [
+    group(start: 0, units: 1, [(0, 0), (near, 0)], exit: 2, out_at: 1),
+    group(start: 1, units: 1, [(far, 0)], exit: 2, out_at: 5),
+  ]
+}
+
 test "a way out may take longer than an Int can count" {
   most = Int.max_value()
   network = venue(

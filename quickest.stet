@@ -4,6 +4,7 @@
 
 pub module
 
+import ./core/audit { check_groups }
 import ./core/bottleneck as bottlenecks
 import ./core/cheapest { cheapest_timetable }
 import ./core/conservation { none_delivers_more_than_supply }
@@ -18,7 +19,7 @@ import ./core/rules { Attempt, total_delivered }
 import ./core/schedule as schedules
 import ./core/search { out_of_search_numbers }
 import ./core/trim { trim_allows_no_more, trimmed }
-import ./core/trips { are_true_groups, check_groups, follows_priorities, spares_the_urgent }
+import ./core/trips { are_true_groups, follows_priorities, spares_the_urgent }
 
 pub type Network = networks.Network
 pub type Node = networks.Node

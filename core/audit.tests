@@ -1,3 +1,5 @@
+import ./groups { Step }
+
 // Two rooms of one each lead to a hall, a tick and `far_transit` away, which has a door for one.
 fn two_rooms(far_transit: Int, far_priority: Int) -> Network {
   var network = Network.new()

@@ -2,7 +2,7 @@
 
 import ./groups { Group }
 import ./network { Network }
-import ./precedence { check_priorities, check_queues, check_ways_out }
+import ./precedence { check_priorities, check_queues }
 import ./rules { sent }
 import ./trips {
   are_true_groups, follows_priorities, is_trip, node_after, spares_the_urgent, tick_after,
@@ -22,7 +22,6 @@ pub fn check_groups(network: Network, timetable: [List<Int>], groups: [Group]) -
     and check_departures(timetable, groups)
     and check_queues(network, timetable.size, groups)
     and check_priorities(network, timetable.size, groups)
-    and check_ways_out(network, timetable.size, groups)
 }
 
 fn check_trip(network: Network, group: Group) -> Bool {

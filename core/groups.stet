@@ -3,7 +3,7 @@
 // in the same tick, the more urgent get the shorter ways out.
 
 import ./network { Network }
-import ./ways { Length, measure_ways_out }
+import ./ways { rank_ways_out }
 
 // Setting out along an edge.
 pub data Step { edge: Size, tick: Size }
@@ -33,8 +33,8 @@ fn goes_before(one: Queued, other: Queued) -> Bool {
 type Departure { edge: Size, units: Int }
 
 type Crowd {
-  // The length of each edge's way out.
-  ways_out: List<Length>,
+  // An edge with a shorter way out has a lower rank.
+  way_ranks: List<Size>,
   // The parties at each node, ordered by `goes_before`.
   queues: List<Heap<Queued>>,
   next_number: Int = 0,
@@ -76,7 +76,7 @@ pub fn form_groups(network: Network, timetable: [List<Int>]) -> List<Group> {
 
 fn Crowd.new(network: Network, ticks: Size) -> Crowd {
   var crowd = Crowd {
-    ways_out: measure_ways_out(network),
+    way_ranks: rank_ways_out(network),
     queues: List.filled(network.nodes.size, Heap<Queued>()),
     due: List.filled(network.nodes.size, []),
     expected: List.filled(network.nodes.size, 0),
@@ -113,7 +113,7 @@ fn Crowd.serve(edit self, network: Network, tick: Size, node: Size) {
   leaving.reverse()
   if leaving.any(party => party.priority(network) != leaving[0].priority(network)) {
     leaving.sort_by(party => party.priority(network))
-    departures.sort_with((one, other) => @ways_out[one.edge] > @ways_out[other.edge])
+    departures.sort_with((one, other) => @way_ranks[one.edge] > @way_ranks[other.edge])
   }
 
   for departure in reverse departures {

@@ -81,12 +81,12 @@ pub spec fn follows_priorities(network: Network, groups: [Group]) -> Bool {
   }
 }
 
-spec fn priority_of(network: Network, group: Group) -> Int {
+pub spec fn priority_of(network: Network, group: Group) -> Int {
   network.nodes.get(group.start)?.priority else 0
 }
 
 // Wherever `group` got to a node in the same tick as `urgent`, it doesn't leave in an earlier one.
-pub spec fn gives_way(network: Network, group: Group, urgent: Group) -> Bool {
+spec fn gives_way(network: Network, group: Group, urgent: Group) -> Bool {
   every at, step in group.steps {
     every urgent_at, urgent_step in urgent.steps {
       if node_after(network, group, at) == node_after(network, urgent, urgent_at)
@@ -109,7 +109,7 @@ pub spec fn spares_the_urgent(network: Network, groups: [Group]) -> Bool {
   }
 }
 
-pub spec fn yields_edges(network: Network, group: Group, urgent: Group) -> Bool {
+spec fn yields_edges(network: Network, group: Group, urgent: Group) -> Bool {
   every at, step in group.steps {
     every urgent_at, urgent_step in urgent.steps {
       if node_after(network, group, at) == node_after(network, urgent, urgent_at)

@@ -8,7 +8,7 @@ import ./rules { is_exit, transit_of }
 part ways_proof
 
 // Lengths are compared by transit, and then by edges. The transit can be more than an Int holds.
-pub data Length { transit: i128 = 0, edges: Size = 0 }
+data Length { transit: i128 = 0, edges: Size = 0 }
 
 Length is Ordered
 
@@ -51,7 +51,28 @@ spec fn transit_along(network: Network, way: [Size]) -> Int {
   way.sum(edge => transit_of(network, edge))
 }
 
-pub spec fn are_in_order_of_ways(network: Network, lengths: [Length]) -> Bool {
+// Gives each edge a rank, which is lower for a shorter way out, and the same for an equal one.
+pub fn rank_ways_out(network: Network) -> List<Size> {
+  claim every edge, rank in result {
+    every other, other_rank in result {
+      if rank <= other_rank { has_no_longer_way(network, edge, other) }
+    }
+  }
+
+  ranks_of(measure_ways_out(network))
+}
+
+// For each length, how many of them are shorter.
+fn ranks_of(lengths: [Length]) -> List<Size> {
+  claim result.size == lengths.size and every at, rank in result {
+    every other, other_rank in result { (rank <= other_rank) == (lengths[at] <= lengths[other]) }
+  }
+
+  sorted = lengths.sorted()
+  lengths.map(length => sorted.partition_point(other => other < length))
+}
+
+spec fn are_in_order_of_ways(network: Network, lengths: [Length]) -> Bool {
   every edge, length in lengths {
     every other, other_length in lengths {
       if length <= other_length { has_no_longer_way(network, edge, other) }
@@ -60,7 +81,7 @@ pub spec fn are_in_order_of_ways(network: Network, lengths: [Length]) -> Bool {
 }
 
 // The length of each edge's way out. The search isn't proved, so its answer is checked.
-pub fn measure_ways_out(network: Network) -> List<Length> {
+fn measure_ways_out(network: Network) -> List<Length> {
   claim are_in_order_of_ways(network, result)
 
   distances = find_distances(network)

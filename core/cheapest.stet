@@ -70,7 +70,7 @@ fn Market.new(network: Network, curve: [Int]) -> Market {
     out_before = out
   }
 
-  prices = List.filled(copies.count, Cost {})
+  prices = List<Cost>.filled(copies.count, Cost {})
   Market { copies, surplus, prices }
 }
 

@@ -1,19 +1,18 @@
 // An edge's way out is the shortest list of edges that starts with it and leads to an exit. Queues
 // are ignored, and no edge of capacity 0 is used.
 
+import ./cost { Cost }
 import ./links { Links, can_be_used, is_usable }
 import ./network { Edge, Network }
 import ./rules { is_exit, transit_of }
 
 part ways_proof
 
-// Lengths are compared by transit, and then by edges. The transit can be more than an Int holds.
-data Length { transit: i128 = 0, edges: Size = 0 }
-
-Length is Ordered
+// A way's length is its cost. No horizon limits its travel, so that can be more than an Int holds.
+type Length = Cost<i128>
 
 // Stands for the length of a way out that doesn't exist.
-const endless = Length { transit: i128.max_value() }
+const endless = Length { travel: i128.max_value() }
 
 // Whatever way out starts with `other`, one that starts with `edge` is no longer.
 pub spec fn has_no_longer_way(network: Network, edge: Size, other: Size) -> Bool {
@@ -100,7 +99,7 @@ fn length_by(network: Network, distances: [Length], link: Edge) -> Length {
 
   rest = distances[link.to]
   if rest == endless or not can_be_used(network, link) { return endless }
-  length = Length { transit: rest.transit + link.transit, edges: rest.edges + 1 }
+  length = rest.plus(Length { travel: link.transit, crossings: 1 })
   if length >= endless { panic("no network has so many edges") }
   length
 }
@@ -135,5 +134,5 @@ fn check_distances(network: Network, distances: [Length]) -> Bool {
     if length < best[link.from] { best[link.from] = length }
   }
 
-  best == distances
+  best == distances and distances.all(length => length.crossings >= 0)
 }

@@ -10,8 +10,8 @@ spec fn is_length_by(network: Network, distances: [Length], link: Edge, length: 
   }
 
   length < endless
-    and length.transit == rest.transit + link.transit
-    and length.edges == rest.edges + 1
+    and length.travel == rest.travel + link.transit
+    and length.crossings == rest.crossings + 1
 }
 
 // Each node's `best` is the least that the first `count` edges offer it.
@@ -38,16 +38,17 @@ spec fn are_best_by(network: Network, distances: [Length], count: Size, best: [L
 
 spec fn are_distances(network: Network, distances: [Length]) -> Bool {
   are_best_by(network, distances, network.edges.size, distances)
+    and every length in distances { length.crossings >= 0 }
 }
 
 spec fn has_length(network: Network, way: [Size], length: Length) -> Bool {
-  transit_along(network, way) == length.transit and way.size == length.edges
+  transit_along(network, way) == length.travel and way.size == length.crossings
 }
 
 spec fn is_at_least(network: Network, way: [Size], length: Length) -> Bool {
   length < endless
-    and (length.transit < transit_along(network, way)
-      or (length.transit == transit_along(network, way) and length.edges <= way.size))
+    and (length.travel < transit_along(network, way)
+      or (length.travel == transit_along(network, way) and length.crossings <= way.size))
 }
 
 spec fn is_shortest(network: Network, edge: Size, length: Length) -> Bool {
@@ -74,7 +75,7 @@ proof fn no_way_is_shorter(network: Network, distances: [Length], node: Size, wa
 // Follows each node's best edge.
 spec fn best_way(network: Network, distances: [Length], node: Size) -> [Size] {
   require are_distances(network, distances), node < distances.size, distances[node] != endless
-  decreases distances[node].edges
+  decreases distances[node].crossings
   claim leads_out(network, node, result) and has_length(network, result, distances[node])
 
   edge = network.edges.find_where(

@@ -1,6 +1,7 @@
 // A cut divides the copies of the nodes, one for each tick, into those that are behind it and those
 // that are past it. If the exits are past it, no timetable delivers more than can get across.
 
+import ./links { can_be_used }
 import ./network { Network }
 import ./rules { Attempt, sent, gain, total_delivered, is_exit, is_legal }
 
@@ -33,10 +34,7 @@ pub fn Cut.last_tick(self) -> Size { @rows.size - 1 }
 pub fn Cut.crosses_edge(self, network: Network, tick: Size, edge: Size) -> Bool {
   link = network.edges[edge]
   arrival = tick + min(link.transit, @last_tick() - tick)
-  not @rows[tick][link.from]
-    and @rows[arrival][link.to]
-    and link.capacity > 0
-    and not network.nodes[link.from].is_exit
+  not @rows[tick][link.from] and @rows[arrival][link.to] and can_be_used(network, link)
 }
 
 // Says whether a unit that waits at this node from this tick to the next crosses the cut.

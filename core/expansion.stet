@@ -7,6 +7,7 @@
 import ./cut { Cut, has_exits, limits_deliveries }
 import ./flow { Flow, Move }
 import ./gathering { Gathering }
+import ./links { Links }
 import ./meter { Meter, work_per_tick }
 import ./network { Network }
 import ./rules { none_delivers_more, total_delivered }
@@ -51,11 +52,9 @@ pub fn Expansion.new(network: Network) -> Expansion {
   claim terminates
   claim result.is_settled(network, -1) and result.flow.sent.is_empty()
 
-  Expansion {
-    flow: Flow.new(network),
-    search: Search.new(network),
-    gathering: Gathering.new(network),
-  }
+  links = Links.new(network)
+  gathering = Gathering.new(network, links)
+  Expansion { flow: Flow.new(network), search: Search.new(network, links), gathering }
 }
 
 // Adds the next tick, and delivers as much as can be delivered in it.

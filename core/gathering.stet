@@ -5,7 +5,7 @@
 // short. That affects their speed, but never the arrival curve or the bottleneck.
 
 import ./flow { Flow, Move, Step }
-import ./links { can_be_used }
+import ./links { Links }
 import ./network { Network }
 
 // A copy from which units could get to an exit in `distance` moves.
@@ -18,7 +18,7 @@ type Stop { place: Place, rank: Int, load: Int } where load >= 0
 const stuck = Int.max_value()
 
 pub type Gathering {
-  // The steps that may lead from each node, with those along edges first.
+  // The steps that may lead from each node, in the order that they're tried.
   steps: List<List<Step>>,
   // Nearest the exits first.
   stops: List<Stop> = [],
@@ -47,20 +47,23 @@ spec fn Gathering.is_running(self, network: Network, ticks: Int) -> Bool {
   }
 }
 
-pub fn Gathering.new(network: Network) -> Gathering {
+pub fn Gathering.new(network: Network, links: Links) -> Gathering {
+  proved require links.is_true_of(network)
   claim never panics
   claim result.fits(network)
 
-  var steps = List.filled(network.nodes.size, List<Step>())
-  for edge, link in network.edges {
-    if not can_be_used(network, link) { continue }
-    steps[link.from].push(:send(edge))
-    steps[link.to].push(:undo_send(edge))
-  }
+  Gathering { steps: List.filled_by(network.nodes.size, node => steps_from(links, node)) }
+}
 
-  for edit list in steps { list.append([:undo_wait, :wait]) }
+// Those along edges come first, in order of edge.
+fn steps_from(links: Links, node: Size) -> List<Step> {
+  proved require node < links.outgoing.size, node < links.incoming.size
+  claim never panics
 
-  Gathering { steps }
+  var by_edge = links.outgoing[node].map(edge => (edge, Step.send(edge)))
+  for edge in links.incoming[node] { by_edge.push((edge, :undo_send(edge))) }
+  by_edge.sort_by(((edge, _)) => edge)
+  by_edge.map(((_, step)) => step) + [Step.undo_wait, Step.wait]
 }
 
 // Gathers the units at these places, which come nearest first.

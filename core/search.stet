@@ -7,7 +7,7 @@ import ./agenda { Agenda, are_nodes }
 import ./cut { Cut }
 import ./flow { Flow, Move, Region }
 import ./gathering { Place, are_copies }
-import ./links { Links, can_be_used, is_usable }
+import ./links { Links, is_usable }
 import ./network { Network }
 import ./rules { is_exit, sent, total_delivered }
 
@@ -45,20 +45,20 @@ pub spec fn Search.is_settled(self, network: Network, flow: Flow, last: Int) -> 
 
 pub spec fn Search.tick_count(self) -> Int { @marks.size }
 
-pub fn Search.new(network: Network) -> Search {
+pub fn Search.new(network: Network, take links: Links) -> Search {
+  proved require links.is_true_of(network)
   claim never panics
   claim terminates
   claim result.fits(network) and result.tick_count() == 0
 
   var forward = List.filled(network.nodes.size, List<Size>())
   var backward = List.filled(network.nodes.size, List<Size>())
-  for link in network.edges {
-    if not can_be_used(network, link) { continue }
-    forward[link.from].push(link.to)
-    backward[link.to].push(link.from)
+  for node in 0..network.nodes.size {
+    for edge in links.outgoing[node] { forward[node].push(network.edges[edge].to) }
+    for edge in links.incoming[node] { backward[node].push(network.edges[edge].from) }
   }
 
-  Search { links: Links.new(network), agenda: Agenda.new(forward, backward) }
+  Search { links, agenda: Agenda.new(forward, backward) }
 }
 
 // Catches up with a flow that has a new tick.

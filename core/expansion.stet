@@ -3,12 +3,16 @@
 // Each new tick keeps the flow so far, and adds paths to that tick's exits until none is left. A
 // path may reroute earlier units but never delays a delivery, so as many units as possible are out
 // by every tick, and the first tick at which none remain is the earliest finish.
+//
+// A tick repeats the last tick's paths, and then searches for more. If the units that are left are
+// far from the exits, those searches get costly, and it gathers the units nearer before it goes on.
+// meter.stet decides when to do that, and gathering.stet does it.
 
 import ./cut { Cut, has_exits, limits_deliveries }
 import ./flow { Flow, Move }
 import ./gathering { Gathering }
 import ./links { Links }
-import ./meter { Meter, work_per_tick }
+import ./meter { Meter }
 import ./network { Network }
 import ./rules { none_delivers_more, total_delivered }
 import ./search { Search, out_of_search_numbers }
@@ -76,26 +80,21 @@ pub fn Expansion.add_tick(edit self, network: Network) {
   @repeat_paths(network)
   @search.add_tick(network, @flow)
 
-  // Guided searches could take a path for each unit. The number of breadth-first ones doesn't
-  // depend on the quantities, so they take over, with no gathering, if a tick goes on for long.
-  var guided_left = network.edges.size, has_just_gathered = false
   while @flow.undelivered > 0 {
     // Nothing disturbs the earlier ticks, and each path delivers at least one unit.
     invariant @flow.sent.size == old @flow.sent.size + 1
       and @is_settled(network, @flow.horizon() - 1)
-    decreases (@flow.undelivered, Int(not has_just_gathered))
+    decreases (@flow.undelivered, Int(not @meter.has_just_gathered))
 
-    path = @search.find_path(network, @flow, is_guided: guided_left > 0) else return
+    path = @search.find_path(network, @flow, @meter.is_guided()) else return
     @meter.spend(@search.work())
 
     // Gathering comes before the path, which might fill the last way to an exit.
-    if guided_left > 0 and not has_just_gathered and @meter.budget() is some(budget) {
+    if @meter.budget() is some(budget) {
       @gather(network, budget)
-      has_just_gathered = true
     } else {
       @send_along(network, path)
-      has_just_gathered = false
-      if guided_left > 0 { guided_left -= 1 }
+      @meter.note_path()
     }
   }
 }
@@ -205,7 +204,7 @@ fn a_tick_later(network: ProofOnly<Network>, flow: ProofOnly<Flow>, path: [Move]
   later
 }
 
-// Sends as many units as fit along a path, and remembers it if any did and there's room.
+// Sends as many units as fit along a path, and may keep it for the next tick to repeat.
 fn Expansion.send_along(edit self, network: Network, take path: List<Move>) {
   proved require @is_growing(network), are_paths(network, @flow, @flow.horizon(), @paths)
   proved require @flow.is_path(network, @flow.horizon(), path)
@@ -221,10 +220,7 @@ fn Expansion.send_along(edit self, network: Network, take path: List<Move>) {
 
   @meter.spend(u64(path.size))
   has_sent = @flow.send_along(network, path)
-
-  // A very long path could be repeated for many ticks, with no search to call for a gathering.
-  is_too_long = u64(path.size) > work_per_tick(network) and @meter.budget() is not none
-  if has_sent and not is_too_long and path.size <= @spare_moves {
+  if has_sent and @meter.is_worth_repeating(network, path.size) and path.size <= @spare_moves {
     @spare_moves -= path.size
     @paths.push(path)
   }

@@ -8,6 +8,7 @@ import ./cut { Cut }
 import ./flow { Flow, Move, Region }
 import ./gathering { Place, are_copies }
 import ./links { Links, is_usable }
+import ./meter { survey_limit }
 import ./network { Network }
 import ./rules { is_exit, sent, total_delivered }
 
@@ -71,6 +72,10 @@ pub fn Search.add_tick(edit self, network: Network, flow: Flow) {
   claim @is_settled(network, flow, flow.horizon() - 1) and @tick_count() == flow.sent.size
 
   @marks.push(List.filled(network.nodes.size, 0))
+
+  // Searches aim at the units that are still at tick 0, since the paths to those reach further back
+  // the longer they're put off. Any that are parked later were left by a gathering, as near the
+  // exits as it could get them.
   @agenda.aim(
     List.filled_by(network.nodes.size, node => flow.reserve[node] + flow.parked[node].at(0))
   )
@@ -121,7 +126,7 @@ pub fn Search.survey(edit self, network: Network, flow: Flow, budget: u64) -> Li
 
     Move { tick, node, .. } = @visits[at].move
     if limit is none and flow.supply_at(tick, node) > 0 {
-      limit = max(budget, @work().saturating_mul(4))
+      limit = survey_limit(budget, work_to_first_supply: @work())
     }
 
     if flow.reserve[node] == 0 { @reach_neighbors(network, flow, at) }

@@ -5,15 +5,20 @@
 // is always the cheapest way to get the units where they are. They're pushed as far as fair arcs
 // allow, and then the prices are raised to open new ones, until all are out.
 //
-// A rise or a push serves every surplus, but perhaps only the nearest of many shortfalls. So every
-// other one works on a mirror image of the market, in which the two have changed places.
+// That's all that the answer needs. Units move in bulk and their costs are never added up, so a
+// large supply is no harder. Leaps, mirroring and the choice of ranks are only for speed, and are
+// in cheapest_tuning.stet.
 //
-// Units move in bulk and their costs are never added up, so a large supply is no harder.
+// gathering.stet also moves units down ranks, and its `sweep`, `carry`, `push`, `pass_on` and
+// `stuck` do the same jobs as these. They share no code, because a gathering works on a Flow,
+// ignores costs and may stop anywhere, while this keeps to fair arcs and has to finish.
 
 import ./copies { Arc, Copies }
 import ./cost { Cost }
 import ./network { Network }
 import ./prices { Prices }
+
+part cheapest_tuning
 
 // The rank of a copy from which no fair arcs lead to a shortfall.
 const stuck = Int.max_value()
@@ -33,23 +38,11 @@ type Market {
 // Also returns the prices that show it to be the cheapest. Some timetable has to get everything out
 // with this curve.
 pub fn cheapest_timetable(network: Network, curve: [Int]) -> (List<List<Int>>, Prices) {
-  var market = Market.new(network, curve), phase = 0
-  var next_review = 2, left_at_review = network.total_supply
+  var market = Market.new(network, curve), pace = Pace.new(network.total_supply)
   while market.units_left() > 0 {
-    market.set_mirrored(phase % 2 == 0)
-
-    // A search that has stalled tries a leap. That can undo some progress, so it's done ever more
-    // rarely.
-    if phase == next_review {
-      left = market.units_left()
-      if left_at_review - left <= left / 10 { market.leap(network.total_supply) }
-      left_at_review = market.units_left()
-      next_review *= 2
-    }
-
-    market.raise_prices(least: 1)
+    pace.start_phase(edit market)
+    if not market.raise_prices(least_units: 1) { panic("some timetable has this curve") }
     market.use_fair_arcs()
-    phase += 1
   }
 
   market.set_mirrored(false)
@@ -76,32 +69,24 @@ fn Market.new(network: Network, curve: [Int]) -> Market {
 
 fn Market.units_left(self) -> Int { @surplus.sum(units => max(units, 0)) }
 
-fn Market.set_mirrored(edit self, is_mirrored: Bool) {
-  if @is_mirrored == is_mirrored { return }
-  @is_mirrored = is_mirrored
-  @copies.mirror()
-  for edit units in @surplus { units = -units }
-  for edit price in @prices { price = Cost {}.minus(price) }
-}
-
 type Offer { rise: Cost, at: Size }
 
 fn is_lower(one: Offer, other: Offer) -> Bool { one.rise < other.rise }
 
 // Raises each price just enough to give every surplus a fair way to a shortfall. This is Dijkstra's
-// search, run backward from the shortfalls. It ignores any room or shortfall of under `least`.
-fn Market.raise_prices(edit self, least: Int) {
+// search, run backward from the shortfalls. It ignores any room or shortfall of under
+// `least_units`, and returns false if that leaves some surplus with no way at all.
+fn Market.raise_prices(edit self, least_units: Int) -> Bool {
   var rises = List.filled(@copies.count, Cost { travel: Int.max_value() })
   var offers = Heap<Offer>(), rise = Cost {}, unreached = @surplus.count(units => units > 0)
 
   // Most copies rise by as much as the one before, and needn't go through the heap.
-  var ready = @shortfalls().filter(here => @surplus[here] <= -least)
+  var ready = @shortfalls().filter(here => @surplus[here] <= -least_units)
   for here in ready { rises[here] = rise }
 
   while unreached > 0 {
     here = ready.pop() else {
-      if offers.is_empty() and least > 1 { break }
-      offer = offers.pop(is_lower) else panic("some timetable has this curve")
+      offer = offers.pop(is_lower) else break
       rise = offer.rise
       if rises[offer.at] == rise { ready.push(offer.at) }
       continue
@@ -110,7 +95,7 @@ fn Market.raise_prices(edit self, least: Int) {
     if @surplus[here] > 0 { unreached -= 1 }
     for arc in @copies.arcs_from(here) {
       there = @copies.end_of(here, arc) else continue
-      if rises[there] <= rise or @copies.room_back(here, arc) < least { continue }
+      if rises[there] <= rise or @copies.room_back(here, arc) < least_units { continue }
       needed = rise.plus(@prices[here]).minus(arc.cost).minus(@prices[there])
       if needed >= rises[there] { continue }
       rises[there] = needed
@@ -124,60 +109,26 @@ fn Market.raise_prices(edit self, least: Int) {
 
   // The copies that weren't reached keep pace, so that no arc becomes cheaper than is fair.
   for here, needed in rises { @prices[here] = @prices[here].plus(min(needed, rise)) }
-}
 
-// A crowd that goes round a loop may pass a narrow way off it on each lap, and need a phase to fill
-// each of those. So this raises the prices as if there were only wide arcs, and then fills all the
-// narrow ones that are left cheaper than is fair. It does nothing if that's far worse than starting
-// again with the whole `supply`.
-fn Market.leap(edit self, supply: Int) {
-  prices_before = @prices
-  @raise_prices(least: 1 + @units_left() / 16)
-
-  var bargains = List<(Size, Arc)>(), surplus_after = @surplus.map(units => i128(units))
-  for here in 0..@copies.count {
-    for arc in @copies.arcs_from(here) {
-      there = @copies.end_of(here, arc) else continue
-      units = @copies.room(here, arc)
-      if units == 0 or @prices[here] <= @prices[there].plus(arc.cost) { continue }
-      bargains.push((here, arc))
-      surplus_after[here] -= units
-      surplus_after[there] += units
-    }
-  }
-
-  if surplus_after.sum(units => max(units, 0)) > supply.saturating_mul(8) {
-    @prices = prices_before
-    return
-  }
-
-  for (here, arc) in bargains { @copies.send(here, arc, @copies.room(here, arc)) }
-  @surplus = surplus_after.map(units => Int(units))
+  unreached == 0
 }
 
 // Moves units in rounds, until no surplus has a fair way to a shortfall.
 fn Market.use_fair_arcs(edit self) {
   var ranks = List.filled(@copies.count, unranked), round = 0
   loop {
-    // Plain rounds can be slow, but their number doesn't depend on the quantities, so they take
-    // over if this goes on for long.
-    is_plain = round >= @copies.count
-
-    // If waiting adds nothing to a rank, a crowd can use a narrow edge in all its ticks at once.
-    // But it may then all make for one shortfall, so most rounds count it. The others come in
-    // pairs, to have one each way round.
-    waiting_counts = is_plain or 1 <= round % 8 <= 6
+    waiting_counts = @counts_waiting_in(round)
     var ranked = @rank_copies(edit ranks, waiting_counts)
     if not ranked.any(here => @surplus[here] > 0) { return }
 
     if @is_mirrored { ranked.reverse() }
     ranked.sort_by_int(here => -ranks[here])
     @sweep(ranked, ranks)
-    if waiting_counts { @push_surplus(ranked, edit ranks) }
+    if waiting_counts { @push(ranked, edit ranks) }
 
     // A copy that was stuck is on no fair way from a surplus to a shortfall, so it stays stuck.
     for here in ranked { ranks[here] = unranked }
-    if not is_plain { @set_mirrored(not @is_mirrored) }
+    if not @is_plain(round) { @set_mirrored(not @is_mirrored) }
     round += 1
   }
 }
@@ -234,7 +185,7 @@ fn Market.carry(edit self, here: Size, ranks: [Int], is_undo: Bool) {
 }
 
 // Looks for ways round the arcs that have filled, for a while, by the push-relabel method.
-fn Market.push_surplus(edit self, ranked: [Size], edit ranks: List<Int>) {
+fn Market.push(edit self, ranked: [Size], edit ranks: List<Int>) {
   var active = Deque<Size>()
   for here in ranked {
     if @surplus[here] > 0 { active.push_back(here) }

@@ -2,7 +2,12 @@
 //
 // A path only takes what fits its narrowest move. So where the units that are left are far away,
 // many paths in many ticks would each search the same copies. A gathering makes those searches
-// short. That affects their speed, but never the arrival curve or the bottleneck.
+// short. That affects their speed, but never the arrival curve or the bottleneck. meter.stet says
+// when there is one, and its warning about small changes holds for the choices here too.
+//
+// `sweep`, `carry`, `push`, `pass_on` and `stuck` do the same jobs as their namesakes in
+// cheapest.stet. Those keep to the cheapest arcs and have to finish. These work on a Flow, ignore
+// costs, and may leave units anywhere.
 
 import ./flow { Flow, Move, Step }
 import ./links { Links }
@@ -83,7 +88,7 @@ pub fn Gathering.run(edit self, network: Network, edit flow: Flow, places: [Plac
   is_long = places.last() is some(last) and last.distance > network.nodes.size
   @load_up(network, flow, places)
   if is_long and @turn.count_ones() % 2 == 1 {
-    @spread(network, edit flow)
+    @sweep(network, edit flow)
   } else {
     @push(network, edit flow)
   }
@@ -135,7 +140,7 @@ fn Gathering.push(edit self, network: Network, edit flow: Flow) {
     @pass_on(network, edit flow, at)
   }
 
-  // Units that found the exits full have wandered off by now. One sweep brings them back.
+  // Units that found the exits full have wandered off by now. One pass brings them back.
   for at in 0..@stops.size { @stops[at].rank = @stops[at].place.distance }
 
   for at in reverse 0..@stops.size {
@@ -174,7 +179,7 @@ fn Gathering.pass_on(edit self, network: Network, edit flow: Flow, at: Size) {
 
 // Takes each load back in time at its node, and then forward, so that it can use a narrow edge in
 // all of those ticks. Pushing would only find the nearest few.
-fn Gathering.spread(edit self, network: Network, edit flow: Flow) {
+fn Gathering.sweep(edit self, network: Network, edit flow: Flow) {
   proved require @is_running(network, flow.sent.size), flow.is_valid(network)
   claim never panics
   claim terminates
@@ -187,7 +192,7 @@ fn Gathering.spread(edit self, network: Network, edit flow: Flow) {
   var first = 0
   for last, at in order {
     if order.get(last + 1) is some(next) and @stops[next].rank == @stops[at].rank { continue }
-    @spread_within(network, edit flow, order[first..=last])
+    @sweep_within(network, edit flow, order[first..=last])
     first = last + 1
   }
 }
@@ -204,7 +209,7 @@ fn Gathering.by_rank_and_tick(self) -> List<Size> {
   order.map(((_, _, at)) => at)
 }
 
-fn Gathering.spread_within(edit self, network: Network, edit flow: Flow, level: [Size]) {
+fn Gathering.sweep_within(edit self, network: Network, edit flow: Flow, level: [Size]) {
   proved require @is_running(network, flow.sent.size), flow.is_valid(network)
   proved require every at in level { at < @stops.size }
   claim never panics

@@ -100,7 +100,7 @@ Every node is first come, first served: no unit leaves it in an earlier tick tha
 
 | Route | For the signs. There's one for each list of edges that some group follows |
 |-|-|
-| `start`, `edges`, `units` | The node, the way out from it, and how many go that way. |
+| `start`, `edges`, `units` | The node, the edges from it to an exit, and how many go that way. |
 | `first_departure`, `last_out` | The tick at which the first sets out, and the tick at which the last is out. |
 
 Routes are in order of `start`, then most units first, then of their edges.
@@ -154,14 +154,14 @@ No proof here says how much time or memory a call takes, and all of them suppose
 - Nothing is sent round a loop that takes no time.
 - A bottleneck's `at_most` is less than the supply, and no schedule has more out by its `horizon`, or ever if it `holds_forever`.
 - A plan has exactly `at_most` out in the tick before its finish. If the horizon limit was reached, that many could get out if the rest took up no room. With the rest in the way, it may be fewer.
-- Every way out from a held node by the `horizon`, or at any time if it `holds_forever`, uses a full edge or node in one of its listed ticks. Those limits and the cleared supplies add up to `at_most`. Each node with a supply is either cleared or held.
+- Every journey from a held node that gets to an exit by the `horizon`, or at any time if it `holds_forever`, uses a full edge or node in one of its listed ticks. Those limits and the cleared supplies add up to `at_most`. Each node with a supply is either cleared or held.
 
 `solve` also checks its schedule and its bottleneck on every call, and it's proved that those checks pass.
 
 **Only tested,** mostly against a plain maximum flow on thousands of random networks of up to about 50 nodes:
 - The search stops early when more ticks can't help, and then says `holds_forever`. The proof would let it run on to the horizon limit.
 - The bottleneck is the one nearest the exits, its lists are in order, and its runs of ticks are as long as they can be.
-- A bottleneck lists nothing needless: each limit, in each of its ticks, is the only listed one on some route. The proof would let it list any waiting limit of 0.
+- A bottleneck lists nothing needless: each limit, in each of its ticks, is the only listed one on some journey. The proof would let it list any waiting limit of 0.
 - A plan's own schedule fills the edges and nodes that its bottleneck calls full.
 - The same network always gives the same answer.
 - A refusal gives the right case of `InvalidInput`.

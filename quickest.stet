@@ -122,9 +122,11 @@ pub fn solve(network: Network, horizon_limit: Int) -> Outcome fails InvalidInput
     found.at_most == plan.schedule.delivered[plan.schedule.finish - 1]
   }
 
-  // What a bottleneck lists is in the way of every route, and adds up to its `at_most`.
+  // What a bottleneck lists is in the way of every journey, and adds up to its `at_most`.
   claim if succeeds and bottleneck_of(result) is some(found) {
-    found.blocks_every_route(network) and found.adds_up(network) and found.divides_supplies(network)
+    found.blocks_every_journey(network)
+      and found.adds_up(network)
+      and found.divides_supplies(network)
   }
 
   if horizon_limit < 0 { fail :negative_horizon_limit(horizon_limit) }
@@ -251,7 +253,7 @@ spec fn is_exact(network: Network, found: Bottleneck, horizon: Int) -> Bool {
     and found.is_true_of(network)
     and found.limits_every_attempt(network)
     and found.can_be_met(network)
-    and found.blocks_every_route(network)
+    and found.blocks_every_journey(network)
     and found.adds_up(network)
     and found.divides_supplies(network)
 }

@@ -20,7 +20,7 @@ pub data FullNode { node: Size, ticks: Ticks }
 
 // To be out by `horizon`, a unit has to start at one of `cleared_nodes`, or use one of `full_edges`
 // or `full_nodes` in the ticks given. Those supplies, capacities and limits add up to `at_most`.
-// If all three lists are empty, no unit has a route that's short enough.
+// If all three lists are empty, no unit has a journey that's short enough.
 pub type Bottleneck {
   pub readonly horizon: Int,
   pub readonly at_most: Int,
@@ -64,15 +64,15 @@ pub spec fn Bottleneck.can_be_met(self, network: Network) -> Bool {
   }
 }
 
-// Every way out by the horizon, or at any time if it holds forever, starts at a cleared node or
-// uses a full edge or node in one of its ticks.
-pub spec fn Bottleneck.blocks_every_route(self, network: Network) -> Bool {
-  every route: List<Leg> {
-    if rules.is_way_out(network, route)
-        and (rules.end_tick(network, route[route.size - 1]) <= @horizon or @holds_forever)
-        and network.nodes[route[0].node].supply > 0
-        and not @cleared_nodes.has(route[0].node) {
-      any leg in route { is_listed(@full_edges, @full_nodes, leg) }
+// Every journey that ends by the horizon, or at any time if it holds forever, starts at a cleared
+// node or uses a full edge or node in one of its ticks.
+pub spec fn Bottleneck.blocks_every_journey(self, network: Network) -> Bool {
+  every journey: List<Leg> {
+    if rules.is_journey(network, journey)
+        and (rules.end_tick(network, journey[journey.size - 1]) <= @horizon or @holds_forever)
+        and network.nodes[journey[0].node].supply > 0
+        and not @cleared_nodes.has(journey[0].node) {
+      any leg in journey { is_listed(@full_edges, @full_nodes, leg) }
     }
   }
 }
@@ -136,7 +136,7 @@ pub fn explain(network: Network, cut: Cut, horizon: Int) -> Bottleneck? {
 
   claim if result is some(found) { found.horizon == horizon and found.is_true_of(network) }
   claim if result is some(found) { found.limits_every_attempt(network) }
-  claim if result is some(found) { found.blocks_every_route(network) }
+  claim if result is some(found) { found.blocks_every_journey(network) }
   claim if result is some(found) { found.adds_up(network) }
   claim if result is some(found) { found.divides_supplies(network) }
 
@@ -169,14 +169,14 @@ pub fn explain(network: Network, cut: Cut, horizon: Int) -> Bottleneck? {
   full_nodes = list_full_nodes(network, cut)
   (cleared_nodes, held_nodes) = divide_supplies(network, cut)
   proof room_by_place(network, cut, capacity)
-  prove every route: List<Leg> {
-    if rules.is_way_out(network, route)
-        and (rules.end_tick(network, route[route.size - 1]) <= horizon or holds_forever)
-        and not is_past(cut, 0, route[0].node) {
-      any leg in route { is_listed(full_edges, full_nodes, leg) }
+  prove every journey: List<Leg> {
+    if rules.is_journey(network, journey)
+        and (rules.end_tick(network, journey[journey.size - 1]) <= horizon or holds_forever)
+        and not is_past(cut, 0, journey[0].node) {
+      any leg in journey { is_listed(full_edges, full_nodes, leg) }
     }
   } by {
-    way_out_is_listed(network, cut, full_edges, full_nodes, route)
+    journey_is_listed(network, cut, full_edges, full_nodes, journey)
   }
 
   Bottleneck {
@@ -198,7 +198,7 @@ fn list_full_edges(network: Network, cut: Cut) -> List<FullEdge> {
     == range_list(0, network.edges.size).sum(edge => room_ever_on(network, cut, edge))
 
   all_runs =
-    crossings(cut, network.edges.size, (tick, each) => cut.crosses_edge(network, tick, each))
+    runs_across(cut, network.edges.size, (tick, each) => cut.crosses_edge(network, tick, each))
   var full_edges = List<FullEdge>()
   for edge, runs in all_runs {
     invariant every full in full_edges { is_open(network, full.edge) and full.ticks.count() > 0 }
@@ -230,7 +230,7 @@ fn list_full_nodes(network: Network, cut: Cut) -> List<FullNode> {
   claim result.sum(full => limit_of(network, full.node) * full.ticks.count())
     == range_list(0, network.nodes.size).sum(node => room_ever_at(network, cut, node))
 
-  all_runs = crossings(cut, network.nodes.size, (tick, each) => cut.crosses_wait(tick, each))
+  all_runs = runs_across(cut, network.nodes.size, (tick, each) => cut.crosses_wait(tick, each))
   var full_nodes = List<FullNode>()
   for node, runs in all_runs {
     invariant every full in full_nodes { has_limit(network, full.node) and full.ticks.count() > 0 }
@@ -279,7 +279,7 @@ fn divide_supplies(network: Network, cut: Cut) -> (List<Size>, List<Size>) {
 }
 
 // For each of `count` edges or nodes, returns the runs of ticks in which it crosses the cut.
-fn crossings(cut: Cut, count: Size, crosses: fn(Size, Size) -> Bool) -> List<List<Ticks>> {
+fn runs_across(cut: Cut, count: Size, crosses: fn(Size, Size) -> Bool) -> List<List<Ticks>> {
   claim result.size == count
   claim every index, runs in result {
     are_runs(runs, cut.last_tick(), tick => crosses(tick, index))

@@ -34,6 +34,6 @@ test "a cut that lets everything through is refused" {
 test "a cut for an earlier horizon is refused" { expect explain(room(), cut_at_door(2), 3) is none }
 
 test "a gap starts a new run" {
-  runs = crossings(cut_at_door(4), 1, (tick, _) => tick != 2)
+  runs = runs_across(cut_at_door(4), 1, (tick, _) => tick != 2)
   expect runs == [[Ticks { first: 0, last: 1 }, Ticks { first: 3, last: 4 }]]
 }

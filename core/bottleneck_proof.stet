@@ -152,27 +152,27 @@ proof fn room_by_tick(network: Network, cut: Cut, last: Int) {
   if last > 0 { room_by_tick(network, cut, last - 1) }
 }
 
-proof fn way_out_is_listed(
+proof fn journey_is_listed(
   network: Network,
   cut: Cut,
   full_edges: [FullEdge],
   full_nodes: [FullNode],
-  route: [Leg],
+  journey: [Leg],
 ) {
-  require rules.is_way_out(network, route), not is_past(cut, 0, route[0].node)
-  require has_exits(network, cut, rules.end_tick(network, route[route.size - 1]))
+  require rules.is_journey(network, journey), not is_past(cut, 0, journey[0].node)
+  require has_exits(network, cut, rules.end_tick(network, journey[journey.size - 1]))
   require room_on_edges(network, cut, cut.rows.size - 1) == 0
   require lists_edges(network, cut, full_edges, network.edges.size)
   require lists_nodes(cut, full_nodes, network.nodes.size)
-  claim any leg in route { is_listed(full_edges, full_nodes, leg) }
+  claim any leg in journey { is_listed(full_edges, full_nodes, leg) }
 
-  prove every leg in route {
+  prove every leg in journey {
     if leg_crosses(network, cut, leg) { is_listed(full_edges, full_nodes, leg) }
   } by {
     crossing_is_listed(network, cut, full_edges, full_nodes, leg)
   }
 
-  rest_crosses(network, cut, route, 0)
+  rest_crosses(network, cut, journey, 0)
 }
 
 spec fn leg_crosses(network: Network, cut: Cut, leg: Leg) -> Bool {
@@ -180,16 +180,16 @@ spec fn leg_crosses(network: Network, cut: Cut, leg: Leg) -> Bool {
     and is_past(cut, rules.end_tick(network, leg), rules.end_node(network, leg))
 }
 
-// A route that's still behind the cut has yet to cross it.
-proof fn rest_crosses(network: Network, cut: Cut, route: [Leg], at: Int) {
-  require rules.is_way_out(network, route), 0 <= at < route.size
-  require has_exits(network, cut, rules.end_tick(network, route[route.size - 1]))
-  require not is_past(cut, route[at].tick, route[at].node)
-  decreases route.size - at
-  claim any leg in route { leg_crosses(network, cut, leg) }
+// A journey that's still behind the cut has yet to cross it.
+proof fn rest_crosses(network: Network, cut: Cut, journey: [Leg], at: Int) {
+  require rules.is_journey(network, journey), 0 <= at < journey.size
+  require has_exits(network, cut, rules.end_tick(network, journey[journey.size - 1]))
+  require not is_past(cut, journey[at].tick, journey[at].node)
+  decreases journey.size - at
+  claim any leg in journey { leg_crosses(network, cut, leg) }
 
-  if at + 1 < route.size and not leg_crosses(network, cut, route[at]) {
-    rest_crosses(network, cut, route, at + 1)
+  if at + 1 < journey.size and not leg_crosses(network, cut, journey[at]) {
+    rest_crosses(network, cut, journey, at + 1)
   }
 }
 

@@ -174,7 +174,7 @@ fn Expansion.keep_parked_in_step(edit self, network: Network, start: Move) {
   claim @flow.sent.size == old @flow.sent.size and identical(@search, old @search)
   claim every node, units in @flow.reserve { 0 <= units <= (old @flow.reserve)[node] }
 
-  wait = Move { ..start, step: :wait }
+  wait = Move { ..start, action: :wait }
   if @flow.end_of(network, wait) is none { return }
   _ = @flow.advance(network, wait, most: @flow.undelivered)
   proof stays_best(network, old @flow, @flow, @flow.horizon() - 1)
@@ -190,7 +190,7 @@ fn a_tick_later(network: ProofOnly<Network>, flow: ProofOnly<Flow>, path: [Move]
     invariant every each, move in later {
       move.tick == path[each].tick + Int(each < at)
         and move.node == path[each].node
-        and move.step == path[each].step
+        and move.action == path[each].action
     }
 
     later[at].tick += 1

@@ -1,5 +1,5 @@
-// The units that have been given a way out so far, as a flow in a copy of the network for each
-// tick.
+// The units that have been sent toward the exits so far, as a flow in a copy of the network for
+// each tick.
 
 import ./conservation { term_is_within_sum, units_add_up }
 import ./cut {
@@ -12,15 +12,15 @@ import ./tally { Tally }
 
 part flow_proof, maximum_proof, parking_proof
 
-// A step of a path. The last two take back what the flow does so far, and so go back in time.
-pub type Step = deliver | send(Size) | wait | undo_send(Size) | undo_wait
+// What a move does. The last two take back what the flow does so far, and so go back in time.
+pub type Action = deliver | send(Size) | wait | undo_send(Size) | undo_wait
 
-// A step from one copy of a node.
-pub data Move { tick: Size, node: Size, step: Step }
+// An action from one copy of a node.
+pub data Move { tick: Size, node: Size, action: Action }
 
 // The copy that a move leads to.
 pub spec fn Move.end(self, network: Network) -> (Int, Int) {
-  match @step {
+  match @action {
     :send(edge) if network.edges.get(edge) is some(link) => (@tick + link.transit, link.to)
     :undo_send(edge) if network.edges.get(edge) is some(link) => (@tick - link.transit, link.from)
     :wait => (@tick + 1, @node)
@@ -31,12 +31,12 @@ pub spec fn Move.end(self, network: Network) -> (Int, Int) {
 
 pub spec fn Move.start(self) -> (Int, Int) { (@tick, @node) }
 
-// The move starts by the horizon, and the network has its step. An exit only delivers.
+// The move starts by the horizon, and the network allows its action. An exit only delivers.
 pub spec fn Move.is_possible(self, network: Network, horizon: Int) -> Bool {
   @tick <= horizon
     and @node < network.nodes.size
-    and (@step is :deliver) == is_exit(network, @node)
-    and match @step {
+    and (@action is :deliver) == is_exit(network, @node)
+    and match @action {
       :deliver => @tick == horizon
       :send(edge) => network.edges.get(edge) is some(link) and link.from == @node
       :wait => true
@@ -82,7 +82,7 @@ pub spec fn Flow.is_chain(self, network: Network, horizon: Int, moves: [Move]) -
   @reserve.size == network.nodes.size
     and (every move in moves { move.is_possible(network, horizon) })
     and (every at in 1..moves.size {
-      moves[at - 1].step is not :deliver
+      moves[at - 1].action is not :deliver
         and moves[at].start() == moves[at - 1].end(network)
         and @reserve[moves[at].node] == 0
     })
@@ -92,7 +92,7 @@ pub spec fn Flow.is_chain(self, network: Network, horizon: Int, moves: [Move]) -
 }
 
 pub spec fn Flow.is_path(self, network: Network, horizon: Int, path: [Move]) -> Bool {
-  @is_chain(network, horizon, path) and path.size > 0 and path[path.size - 1].step is :deliver
+  @is_chain(network, horizon, path) and path.size > 0 and path[path.size - 1].action is :deliver
 }
 
 // There's a unit at the start of the path, and room for it all the way.
@@ -117,9 +117,9 @@ pub spec fn Flow.delivers_as(self, network: Network, other: Flow, last: Int) -> 
 pub spec fn Flow.can_advance(self, network: Network, move: Move) -> Bool {
   (tick, node) = move.end(network)
   move.is_possible(network, @sent.size - 1)
-    and move.step is not :deliver
+    and move.action is not :deliver
     and (if is_exit(network, node) { tick == @sent.size - 1 } else { tick < @sent.size })
-    and if move.step is :wait | :undo_wait { @reserve.get(node) == 0 }
+    and if move.action is :wait | :undo_wait { @reserve.get(node) == 0 }
 }
 
 // Units have moved, but no earlier delivery is disturbed, and none has got into a region that's
@@ -186,12 +186,12 @@ pub fn Flow.into_timetable(take self) -> List<List<Int>> { take @sent }
 // How many more units can make this move.
 pub inline fn Flow.room_for(self, network: Network, move: Move) -> Int {
   proved require @has_shape(network), @keeps_limits(network), move.is_possible(network, @horizon())
-  proved require if move.step is :wait | :undo_wait { @reserve[move.node] == 0 }
+  proved require if move.action is :wait | :undo_wait { @reserve[move.node] == 0 }
   claim never panics
   claim result == @room(network, move) and result >= 0
 
   Move { tick, node, .. } = move
-  match move.step {
+  match move.action {
     :deliver => @undelivered
     :send(edge) => network.edges[edge].capacity - @sent[tick][edge]
     :wait => match network.nodes[node].waiting_limit {
@@ -270,7 +270,7 @@ pub inline fn Flow.end_of(self, network: Network, move: Move) -> (Size, Size)? {
 
   Move { tick, node, .. } = move
   if tick >= @sent.size or node >= network.nodes.size or network.nodes[node].is_exit { return none }
-  match move.step {
+  match move.action {
     :send(edge) => {
       link = try network.edges.get(edge)
       ticks_left = @horizon() - tick
@@ -298,7 +298,7 @@ pub fn Flow.advance(edit self, network: Network, move: Move, most: Int) -> Int {
   claim result
       == min(most, min((old self).supply_at(move.tick, move.node), (old self).room(network, move)))
     and result >= 0
-  claim if move.step is :undo_send(_) | :undo_wait {
+  claim if move.action is :undo_send(_) | :undo_wait {
     @undelivered == old @undelivered
       and if result > 0 and (old @reserve)[move.node] == 0 { @activity() < (old self).activity() }
   }
@@ -310,7 +310,7 @@ pub fn Flow.advance(edit self, network: Network, move: Move, most: Int) -> Int {
   @pick_up(proof_only(network), move, amount)
   @make_move(network, move, amount)
   if network.nodes[node].is_exit {
-    @make_move(network, Move { tick, node, step: :deliver }, amount)
+    @make_move(network, Move { tick, node, action: :deliver }, amount)
   } else {
     @park(proof_only(network), tick, node, amount)
   }
@@ -422,17 +422,17 @@ fn Flow.make_move(edit self, network: Network, move: Move, amount: Int) {
     @is_balanced(network, move.start(), amount)
   proved require move.is_possible(network, @horizon()), 0 < amount <= @room(network, move)
   proved require end.0 <= @horizon(), if is_exit(network, end.1) { end.0 == @horizon() }
-  proved require if move.step is :wait | :undo_wait { @reserve[move.node] == 0 }
+  proved require if move.action is :wait | :undo_wait { @reserve[move.node] == 0 }
   claim never panics
   claim @has_shape(network) and @sent.size == old @sent.size and @keeps_limits(network)
-  claim if move.step is :deliver {
+  claim if move.action is :deliver {
     @is_balanced(network, (0, 0), 0)
   } else {
     @is_balanced(network, move.end(network), amount)
   }
 
   claim @reserve == old @reserve and @delivers_as(network, old self, @horizon() - 1)
-  claim @undelivered == old @undelivered - if move.step is :deliver { amount } else { 0 }
+  claim @undelivered == old @undelivered - if move.action is :deliver { amount } else { 0 }
 
   claim every region: Region {
     if (old self).fills(network, region) and not region.has(move.start()) {
@@ -440,19 +440,19 @@ fn Flow.make_move(edit self, network: Network, move: Move, amount: Int) {
     }
   }
 
-  claim if move.step is :undo_send(_) | :undo_wait { @activity() < (old self).activity() }
+  claim if move.action is :undo_send(_) | :undo_wait { @activity() < (old self).activity() }
 
   // It takes no room from a move that starts elsewhere.
   claim every other: Move {
     if other.is_possible(network, @horizon())
         and other.start() != move.start()
-        and move.step is not :deliver {
+        and move.action is not :deliver {
       @room(network, other) >= (old self).room(network, other)
     }
   }
 
   Move { tick, node, .. } = move
-  match move.step {
+  match move.action {
     :deliver => @undelivered -= amount
     :send(edge) => {
       @sent[tick][edge] += amount

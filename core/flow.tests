@@ -15,16 +15,19 @@ fn room_and_hall() -> (Network, Flow) {
 test "units that advance are parked where each move ends, until they get to an exit" {
   (network, start) = room_and_hall()
   var flow = start
-  expect flow.advance(network, Move { tick: 0, node: 0, step: :send(0) }, most: 99) == 6
-  expect flow.advance(network, Move { tick: 1, node: 1, step: :wait }, most: 99) == 4
-  expect flow.advance(network, Move { tick: 2, node: 1, step: :send(1) }, most: 99) == 1
+  expect flow.advance(network, Move { tick: 0, node: 0, action: :send(0) }, most: 99) == 6
+  expect flow.advance(network, Move { tick: 1, node: 1, action: :wait }, most: 99) == 4
+  expect flow.advance(network, Move { tick: 2, node: 1, action: :send(1) }, most: 99) == 1
   expect List.filled_by(4, tick => flow.parked[1].at(tick)) == [0, 2, 3, 0]
   expect flow.reserve[0] == 4 and flow.undelivered == 9
 }
 
 test "no move may deliver before the horizon, pass the horizon or disturb a reserve" {
   (network, flow) = room_and_hall()
-  expect flow.end_of(network, Move { tick: each(1, 3), node: 1, step: :send(1) }) is none
-  expect flow.end_of(network, Move { tick: 1, node: 0, step: each(Step.wait, Step.undo_wait) })
-    is none
+  expect flow.end_of(network, Move { tick: each(1, 3), node: 1, action: :send(1) }) is none
+  expect flow.end_of(network, Move {
+    tick: 1,
+    node: 0,
+    action: each(Action.wait, Action.undo_wait),
+  }) is none
 }

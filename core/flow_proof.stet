@@ -23,7 +23,7 @@ pub spec fn most_waiting(network: Network, node: Int) -> Int {
 
 // What `room_for` works out.
 pub spec fn Flow.room(self, network: Network, move: Move) -> Int {
-  match move.step {
+  match move.action {
     :deliver => @undelivered
     :send(edge) => (network.edges.get(edge)?.capacity else 0) - rules.sent(@sent, move.tick, edge)
     :wait => match network.nodes.get(move.node)?.waiting_limit {
@@ -76,7 +76,7 @@ spec fn Flow.keeps_supplies(self, network: Network) -> Bool {
   }
 }
 
-// Every unit that the departures leave at a node is counted, as waiting, as overflow or as one of
+// Every unit that the departures leave at a node is counted, as waiting, as parked or as one of
 // the `amount` that are in hand at `place`.
 pub spec fn Flow.is_balanced(self, network: Network, place: (Int, Int), amount: Int) -> Bool {
   @has_shape(network)

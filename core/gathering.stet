@@ -9,7 +9,7 @@
 // cheapest.stet. Those keep to the cheapest arcs and have to finish. These work on a Flow, ignore
 // costs, and may leave units anywhere.
 
-import ./flow { Flow, Move, Step }
+import ./flow { Flow, Move, Action }
 import ./links { Links }
 import ./network { Network }
 
@@ -23,8 +23,8 @@ type Stop { place: Place, rank: Int, load: Int } where load >= 0
 const stuck = Int.max_value()
 
 pub type Gathering {
-  // The steps that may lead from each node, in the order that they're tried.
-  steps: List<List<Step>>,
+  // The actions that may lead from each node, in the order that they're tried.
+  actions: List<List<Action>>,
   // Nearest the exits first.
   stops: List<Stop> = [],
   // `positions[tick][node]` is where that copy was in `stops`, when it was last there.
@@ -39,7 +39,7 @@ pub type Gathering {
   claim every at in @pending { at < @stops.size }
 
 pub spec fn Gathering.fits(self, network: Network) -> Bool {
-  @steps.size == network.nodes.size and every row in @positions { row.size == network.nodes.size }
+  @actions.size == network.nodes.size and every row in @positions { row.size == network.nodes.size }
 }
 
 pub spec fn are_copies(network: Network, ticks: Int, places: [Place]) -> Bool {
@@ -57,18 +57,18 @@ pub fn Gathering.new(network: Network, links: Links) -> Gathering {
   claim never panics
   claim result.fits(network)
 
-  Gathering { steps: List.filled_by(network.nodes.size, node => steps_from(links, node)) }
+  Gathering { actions: List.filled_by(network.nodes.size, node => actions_from(links, node)) }
 }
 
 // Those along edges come first, in order of edge.
-fn steps_from(links: Links, node: Size) -> List<Step> {
+fn actions_from(links: Links, node: Size) -> List<Action> {
   proved require node < links.outgoing.size, node < links.incoming.size
   claim never panics
 
-  var by_edge = links.outgoing[node].map(edge => (edge, Step.send(edge)))
+  var by_edge = links.outgoing[node].map(edge => (edge, Action.send(edge)))
   for edge in links.incoming[node] { by_edge.push((edge, :undo_send(edge))) }
   by_edge.sort_by(((edge, _)) => edge)
-  by_edge.map(((_, step)) => step) + [Step.undo_wait, Step.wait]
+  by_edge.map(((_, action)) => action) + [Action.undo_wait, Action.wait]
 }
 
 // Gathers the units at these places, which come nearest first.
@@ -148,7 +148,7 @@ fn Gathering.push(edit self, network: Network, edit flow: Flow) {
   }
 }
 
-fn Gathering.work_at(self, at: Size) -> u64 { u64(1 + @steps[@stops[at].place.node].size) }
+fn Gathering.work_at(self, at: Size) -> u64 { u64(1 + @actions[@stops[at].place.node].size) }
 
 // Sends a stop's load to lower ranks. If some is left, the stop is ranked higher to try again.
 fn Gathering.pass_on(edit self, network: Network, edit flow: Flow, at: Size) {
@@ -161,9 +161,9 @@ fn Gathering.pass_on(edit self, network: Network, edit flow: Flow, at: Size) {
   if distance == 0 or (distance == 1 and not @may_deliver) { return }
 
   var next_rank = stuck
-  for position in 0..@steps[node].size {
-    move = Move { tick, node, step: @steps[node][position] }
-    to = @open_end(network, flow, move) else continue
+  for position in 0..@actions[node].size {
+    move = Move { tick, node, action: @actions[node][position] }
+    to = @open_stop_after(network, flow, move) else continue
     if @stops[to].rank < @stops[at].rank {
       if @stops[to].load == 0 { @pending.push_back(to) }
       @hand_over(network, edit flow, move, at, to)
@@ -236,37 +236,37 @@ fn Gathering.rank_by_edges(edit self, network: Network, flow: Flow) {
   for _ in 0..2 * @stops.size {
     at = @pending.pop_front() else return
     Place { tick, node, .. } = @stops[at].place
-    for position in 0..@steps[node].size {
-      step = @steps[node][position]
-      from = @end_of(network, flow, Move { tick, node, step }) else continue
-      rank = @stops[at].rank.saturating_add(edges_in(step))
+    for position in 0..@actions[node].size {
+      action = @actions[node][position]
+      from = @stop_after(network, flow, Move { tick, node, action }) else continue
+      rank = @stops[at].rank.saturating_add(edges_in(action))
       back = Move {
         tick: @stops[from].place.tick,
         node: @stops[from].place.node,
-        step: opposite(step),
+        action: opposite(action),
       }
 
-      if @stops[from].rank <= rank or @open_end(network, flow, back) is none { continue }
+      if @stops[from].rank <= rank or @open_stop_after(network, flow, back) is none { continue }
       @stops[from].rank = rank
-      if edges_in(step) == 0 { @pending.push_front(from) } else { @pending.push_back(from) }
+      if edges_in(action) == 0 { @pending.push_front(from) } else { @pending.push_back(from) }
     }
   }
 }
 
 // Sends a stop's load along edges to lower ranks, and the rest through time within its own.
-fn Gathering.carry(edit self, network: Network, edit flow: Flow, at: Size, but_not: Step) {
+fn Gathering.carry(edit self, network: Network, edit flow: Flow, at: Size, but_not: Action) {
   proved require @is_running(network, flow.sent.size), flow.is_valid(network), at < @stops.size
   claim never panics
   claim @is_running(network, flow.sent.size) and @stops.size == old @stops.size
   claim flow.follows_from(network, old flow)
 
   Place { tick, node, .. } = @stops[at].place
-  for position in 0..@steps[node].size {
+  for position in 0..@actions[node].size {
     if @stops[at].load == 0 { return }
-    move = Move { tick, node, step: @steps[node][position] }
-    to = @open_end(network, flow, move) else continue
+    move = Move { tick, node, action: @actions[node][position] }
+    to = @open_stop_after(network, flow, move) else continue
     is_along =
-      edges_in(move.step) == 0 and move.step != but_not and @stops[to].rank == @stops[at].rank
+      edges_in(move.action) == 0 and move.action != but_not and @stops[to].rank == @stops[at].rank
     if is_along or @stops[to].rank < @stops[at].rank {
       @hand_over(network, edit flow, move, at, to)
     }
@@ -296,17 +296,18 @@ fn Gathering.hand_over(
 
 // The stop that a move leads to, if there's room to get there. A node that has a reserve is passed
 // over, since it has units of its own to send.
-inline fn Gathering.open_end(self, network: Network, flow: Flow, move: Move) -> Size? {
+inline fn Gathering.open_stop_after(self, network: Network, flow: Flow, move: Move) -> Size? {
   proved require @is_running(network, flow.sent.size), flow.is_valid(network)
   claim never panics
   claim if result is some(to) { to < @stops.size and flow.can_advance(network, move) }
 
   (_, node) = try flow.end_of(network, move)
   if flow.reserve[node] > 0 or flow.room_for(network, move) == 0 { return none }
-  @end_of(network, flow, move)
+  @stop_after(network, flow, move)
 }
 
-inline fn Gathering.end_of(self, network: Network, flow: Flow, move: Move) -> Size? {
+// The position in `stops` of the copy that a move leads to, if it has one.
+inline fn Gathering.stop_after(self, network: Network, flow: Flow, move: Move) -> Size? {
   proved require @is_running(network, flow.sent.size), flow.is_valid(network)
   claim never panics
   claim if result is some(to) { to < @stops.size }
@@ -317,10 +318,10 @@ inline fn Gathering.end_of(self, network: Network, flow: Flow, move: Move) -> Si
   if stop.place.tick == tick and stop.place.node == node { to } else { none }
 }
 
-fn edges_in(step: Step) -> Int { Int(step is :send(_) | :undo_send(_)) }
+fn edges_in(action: Action) -> Int { Int(action is :send(_) | :undo_send(_)) }
 
-fn opposite(step: Step) -> Step {
-  match step {
+fn opposite(action: Action) -> Action {
+  match action {
     :send(edge) => :undo_send(edge)
     :undo_send(edge) => :send(edge)
     :wait => :undo_wait

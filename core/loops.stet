@@ -17,7 +17,9 @@ pub fn remove_instant_loops(network: Network, edit timetable: List<List<Int>>) {
   // No such loop is left, and only departures that take no time have been lowered.
   claim every row in timetable { has_no_instant_loop(network, row) }
   claim timetable.size == old timetable.size
-  claim every tick, row in timetable { is_trimmed(network, (old timetable)[tick], row) }
+  claim every tick, row in timetable {
+    only_lowers_instant_edges(network, (old timetable)[tick], row)
+  }
 
   // Every unit is where it was, at the end of every tick.
   claim every tick in 0..timetable.size {
@@ -48,7 +50,7 @@ pub fn remove_instant_loops(network: Network, edit timetable: List<List<Int>>) {
   }
 }
 
-pub spec fn is_trimmed(network: Network, before: [Int], after: [Int]) -> Bool {
+pub spec fn only_lowers_instant_edges(network: Network, before: [Int], after: [Int]) -> Bool {
   before.size == network.edges.size
     and after.size == network.edges.size
     and every edge, link in network.edges {
@@ -73,7 +75,7 @@ fn remove_from_row(network: Network, edit row: List<Int>) {
   claim never panics
   claim terminates
   claim has_no_instant_loop(network, row)
-  claim is_trimmed(network, old row, row) and has_same_effect(network, old row, row)
+  claim only_lowers_instant_edges(network, old row, row) and has_same_effect(network, old row, row)
 
   var walk = Walk.new(network, row)
   roots = walk.untried.keys()
@@ -119,7 +121,7 @@ fn Walk.explore(edit self, network: Network, edit row: List<Int>, root: Size) {
   claim never panics
   claim terminates
   claim @is_valid(network, row) and @has_every_loop(network, row) and @trail.is_empty()
-  claim is_trimmed(network, old row, row) and has_same_effect(network, old row, row)
+  claim only_lowers_instant_edges(network, old row, row) and has_same_effect(network, old row, row)
   claim every node: Size {
     if @is_open(node) { (old self).is_open(node) and node != root }
   }
@@ -129,7 +131,8 @@ fn Walk.explore(edit self, network: Network, edit row: List<Int>, root: Size) {
     // No edge is dropped while it's still on a loop.
     invariant @is_valid(network, row) and @has_every_loop(network, row)
     invariant @origin(network) == root
-    invariant is_trimmed(network, old row, row) and has_same_effect(network, old row, row)
+    invariant only_lowers_instant_edges(network, old row, row)
+      and has_same_effect(network, old row, row)
 
     decreases (row.sum(), @steps_left())
 
@@ -201,7 +204,7 @@ fn Walk.drain(edit self, network: Network, edit row: List<Int>, start: Size) {
   claim terminates
   claim @is_valid(network, row) and @has_every_loop(network, row)
   claim @origin(network) == (old self).origin(network) and row.sum() < old row.sum()
-  claim is_trimmed(network, old row, row) and has_same_effect(network, old row, row)
+  claim only_lowers_instant_edges(network, old row, row) and has_same_effect(network, old row, row)
   claim every node: Size {
     if @is_open(node) { (old self).is_open(node) }
   }
@@ -214,7 +217,7 @@ fn Walk.drain(edit self, network: Network, edit row: List<Int>, start: Size) {
       and @origin(network) == (old self).origin(network)
     invariant every at in start..@trail.size { row[@trail[at]] >= amount }
     invariant if @trail.size == start { @node == home }
-    invariant is_trimmed(network, old row, row)
+    invariant only_lowers_instant_edges(network, old row, row)
       and row.sum() <= old row.sum() - (size - @trail.size)
 
     // Only the trail's end and the loop's start are out of balance, until they meet.

@@ -93,7 +93,8 @@ proof fn units_are_unmoved(
 ) {
   require after.size == before.size, tick < after.size, 0 <= node < network.nodes.size
   require every at, row in after {
-    is_trimmed(network, before[at], row) and has_same_effect(network, before[at], row)
+    only_lowers_instant_edges(network, before[at], row)
+      and has_same_effect(network, before[at], row)
   }
 
   decreases tick + 1

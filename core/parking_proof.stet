@@ -90,7 +90,7 @@ fn Flow.find_way_back(self, network: Network) -> Move? {
   claim never panics
   claim match result {
     some(move) => @can_advance(network, move)
-      and move.step is :undo_send(_) | :undo_wait
+      and move.action is :undo_send(_) | :undo_wait
       and @parked_at(move.tick, move.node) > 0
       and @room(network, move) > 0
     none => every tick in 0..@sent.size { @has_no_way_back(network, tick) }
@@ -101,13 +101,13 @@ fn Flow.find_way_back(self, network: Network) -> Move? {
       if link.transit <= tick
           and @sent[tick - link.transit][edge] > 0
           and @parked[link.to].at(tick) > 0 {
-        return Move { tick, node: link.to, step: :undo_send(edge) }
+        return Move { tick, node: link.to, action: :undo_send(edge) }
       }
     }
 
     for node in 0..network.nodes.size {
       if tick > 0 and @waiting[tick - 1][node] > 0 and @parked[node].at(tick) > 0 {
-        return Move { tick, node, step: :undo_wait }
+        return Move { tick, node, action: :undo_wait }
       }
     }
   }

@@ -154,14 +154,14 @@ pub spec fn end_tick(network: Network, leg: Leg) -> Int {
 }
 
 // The legs lead from tick 0 to an exit, each starting where and when the one before it ends.
-pub spec fn is_way_out(network: Network, route: [Leg]) -> Bool {
-  route.size > 0
-    and route[0].tick == 0
-    and is_exit(network, end_node(network, route[route.size - 1]))
-    and (every leg in route { leg.tick >= 0 and is_possible(network, leg) })
-    and every at in 1..route.size {
-      route[at].node == end_node(network, route[at - 1])
-        and route[at].tick == end_tick(network, route[at - 1])
+pub spec fn is_journey(network: Network, journey: [Leg]) -> Bool {
+  journey.size > 0
+    and journey[0].tick == 0
+    and is_exit(network, end_node(network, journey[journey.size - 1]))
+    and (every leg in journey { leg.tick >= 0 and is_possible(network, leg) })
+    and every at in 1..journey.size {
+      journey[at].node == end_node(network, journey[at - 1])
+        and journey[at].tick == end_tick(network, journey[at - 1])
     }
 }
 

@@ -147,7 +147,7 @@ fn places_of(visits: [Visit]) -> List<Place> {
       place.distance <= done and (place.tick, place.node) == visits[done].move.start()
     }
 
-    distance = if visit.move.step is not :deliver and places.get(visit.next) is some(next) {
+    distance = if visit.move.action is not :deliver and places.get(visit.next) is some(next) {
       next.distance + 1
     } else {
       0
@@ -255,11 +255,16 @@ fn Search.start_at_exits(edit self, network: Network, flow: Flow) {
   for at in 0..@links.exits.size {
     invariant every done in 0..at { @visited().has((flow.horizon(), @links.exits[done])) }
 
-    @reach(network, flow, Move { tick: flow.horizon(), node: @links.exits[at], step: :deliver }, 0)
+    @reach(
+      network,
+      flow,
+      Move { tick: flow.horizon(), node: @links.exits[at], action: :deliver },
+      0,
+    )
   }
 }
 
-// Reaches each copy from which a unit could get to this node after the horizon, in one step.
+// Reaches each copy from which a unit could get to this node after the horizon, in one move.
 fn Search.start_beyond_horizon(edit self, network: Network, flow: Flow, node: Size) {
   proved require @is_running(network, flow), @has_exits(network), node < network.nodes.size
   proved require flow.reserve[node] == 0
@@ -269,7 +274,7 @@ fn Search.start_beyond_horizon(edit self, network: Network, flow: Flow, node: Si
     and @has_ways_beyond(network, flow, node)
 
   horizon = flow.horizon()
-  @reach(network, flow, Move { tick: horizon, node, step: :wait }, 0)
+  @reach(network, flow, Move { tick: horizon, node, action: :wait }, 0)
   spec waited = self
   for position in 0..@links.incoming[node].size {
     invariant @is_running(network, flow) and @has_grown_from(waited)
@@ -294,7 +299,7 @@ fn Search.start_on_edge(edit self, network: Network, flow: Flow, edge: Size) {
   for tick in first..flow.sent.size {
     invariant every done in first..tick { @visited().has((done, link.from)) }
 
-    @reach(network, flow, Move { tick, node: link.from, step: :send(edge) }, 0)
+    @reach(network, flow, Move { tick, node: link.from, action: :send(edge) }, 0)
   }
 }
 
@@ -329,7 +334,7 @@ fn Search.find_supply(edit self, network: Network, flow: Flow) -> Size? {
   }
 }
 
-// Reaches each copy from which one more unit could get to this visit in one step.
+// Reaches each copy from which one more unit could get to this visit in one move.
 fn Search.reach_neighbors(edit self, network: Network, flow: Flow, at: Size) {
   proved require @is_running(network, flow), @has_exits(network), at < @visits.size
   proved require flow.reserve[@visits[at].move.node] == 0
@@ -352,7 +357,7 @@ fn Search.reach_neighbors(edit self, network: Network, flow: Flow, at: Size) {
     link = network.edges[edge]
     if link.transit <= flow.horizon() - tick {
       arrival = tick + link.transit
-      @reach(network, flow, Move { tick: arrival, node: link.to, step: :undo_send(edge) }, at)
+      @reach(network, flow, Move { tick: arrival, node: link.to, action: :undo_send(edge) }, at)
     }
   }
 
@@ -361,7 +366,7 @@ fn Search.reach_neighbors(edit self, network: Network, flow: Flow, at: Size) {
   }
 
   if tick < flow.horizon() {
-    @reach(network, flow, Move { tick: tick + 1, node, step: :undo_wait }, at)
+    @reach(network, flow, Move { tick: tick + 1, node, action: :undo_wait }, at)
   }
 
   spec halfway = self
@@ -378,7 +383,7 @@ fn Search.reach_neighbors(edit self, network: Network, flow: Flow, at: Size) {
     link = network.edges[edge]
     if link.transit <= tick {
       departure = tick - link.transit
-      @reach(network, flow, Move { tick: departure, node: link.from, step: :send(edge) }, at)
+      @reach(network, flow, Move { tick: departure, node: link.from, action: :send(edge) }, at)
     }
   }
 
@@ -387,7 +392,7 @@ fn Search.reach_neighbors(edit self, network: Network, flow: Flow, at: Size) {
   }
 
   if tick > 0 {
-    @reach(network, flow, Move { tick: tick - 1, node, step: :wait }, at)
+    @reach(network, flow, Move { tick: tick - 1, node, action: :wait }, at)
   }
 }
 
@@ -396,7 +401,7 @@ inline fn Search.reach(edit self, network: Network, flow: Flow, move: Move, next
   proved require @is_running(network, flow), move.tick < @marks.size, move.node < network.nodes.size
   proved require @visited().has(move.start())
     or (move.is_possible(network, flow.horizon())
-      and (if move.step is :wait { flow.reserve[move.node] == 0 })
+      and (if move.action is :wait { flow.reserve[move.node] == 0 })
       and @leads_on(network, flow, Visit { move, next }, @visits.size))
   claim never panics
   claim @is_running(network, flow) and @has_grown_from(old self)
@@ -450,7 +455,7 @@ fn Search.path_from(
   claim every move in result { flow.room(network, move) > 0 }
 
   var path: List<Move> = [@visits[source].move], at = source
-  while @visits[at].move.step is not :deliver {
+  while @visits[at].move.action is not :deliver {
     invariant path[0] == @visits[source].move and path[path.size - 1] == @visits[at].move
     invariant flow.is_chain(network, flow.horizon(), path)
       and every move in path { flow.room(network, move) > 0 }

@@ -52,7 +52,7 @@ spec fn can_grow(network: Network, flow: Flow) -> Bool {
 
 // The visit delivers, goes beyond the horizon, or leads to an earlier one that has no reserve.
 spec fn Search.leads_on(self, network: Network, flow: Flow, visit: Visit, at: Int) -> Bool {
-  if visit.move.step is :deliver or visit.move.end(network).0 >= @marks.size { return true }
+  if visit.move.action is :deliver or visit.move.end(network).0 >= @marks.size { return true }
   next = @visits.get(visit.next) else return false
   visit.next < at
     and next.move.start() == visit.move.end(network)

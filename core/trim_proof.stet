@@ -9,7 +9,7 @@ pub spec fn is_trim_of(network: Network, cut: Cut, trim: Cut) -> Bool {
     and every tick in 0..cut.rows.size - 1 { is_trimmed_at(network, cut, trim.rows, tick) }
 }
 
-// All that was past the cut still is, and a step from behind it ends on the side that it used to.
+// All that was past the cut still is, and a move from behind it ends on the side that it used to.
 spec fn is_trimmed_at(network: Network, cut: Cut, rows: [List<Bool>], tick: Int) -> Bool {
   0 <= tick < rows.size
     and has_arrivals(network, cut, rows, tick, rows[tick])
@@ -18,7 +18,7 @@ spec fn is_trimmed_at(network: Network, cut: Cut, rows: [List<Bool>], tick: Int)
     }
 }
 
-// That's so of the supplies, and of the steps from earlier ticks.
+// That's so of the supplies, and of the moves from earlier ticks.
 spec fn has_arrivals(
   network: Network,
   cut: Cut,

@@ -4,7 +4,8 @@
 
 import quickest { Network, give_directions, solve }
 import random
-import ./floors { floor, in_uneven_thousandths, join }
+import /support/variations { in_uneven_thousandths, with_priorities }
+import /support/venues { floor, join }
 
 // Each node has a backlog, and is joined to two earlier ones. The first five are exits.
 fn tangle(size: Int, backlog: Int) -> Network {
@@ -58,20 +59,9 @@ fn star(rooms: Int) -> Network {
 }
 
 fn with_random_priorities(plain: Network) -> Network {
-  var network = Network.new(), rng = random.new(3)
-  for node in plain.nodes {
-    if node.is_exit {
-      _ = network.add_exit()
-    } else {
-      _ = network.add_node(node.supply, node.waiting_limit, priority: rng.below(1_000_000))
-    }
-  }
-
-  for edge in plain.edges {
-    _ = network.add_edge(edge.from, edge.to, edge.transit, edge.capacity)
-  }
-
-  network
+  var rng = random.new(3)
+  priorities = plain.nodes.map(node => if node.is_exit { 0 } else { rng.below(1_000_000) })
+  with_priorities(plain, priorities)
 }
 
 fn finish_of(network: Network, with_directions: Bool) -> Int {

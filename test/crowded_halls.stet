@@ -3,8 +3,9 @@
 import quickest { Network }
 import random
 import ./support/timed {
-  a_few_seconds, check_cost, check_curve, directions_within, schedule_within, venue,
+  a_few_seconds, check_cost, check_curve, directions_within, schedule_within,
 }
+import /support/venues { venue }
 
 fn check_many_rooms_and_one_hall() {
   var rooms: List<(Int, Int?)> = List.filled(2000, (10, 0))

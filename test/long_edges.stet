@@ -1,7 +1,8 @@
 // Holds both calls to a few seconds where backlogs drain along very long edges.
 
 import random
-import ./support/timed { a_few_seconds, check_curve, directions_within, schedule_within, venue }
+import ./support/timed { a_few_seconds, check_curve, directions_within, schedule_within }
+import /support/venues { venue }
 
 fn check_a_days_trip() {
   network = venue([(500_000, none)], [(0, 1, 86_400, 1)])

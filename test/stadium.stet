@@ -3,25 +3,8 @@
 
 import quickest { Network, give_directions }
 import tasks
-
-// A ring of concourse nodes, each with its own section. Every eighth has a gate to the exit.
-fn stadium(sections: Int, crowd: Int, has_priorities: Bool) -> Network {
-  var network = Network.new()
-  for _ in 0..sections { _ = network.add_node(waiting_limit: 200) }
-  street = network.add_exit()
-  for concourse in 0..sections {
-    next = (concourse + 1) % sections
-    _ = network.add_edge(concourse, next, transit: 15, capacity: 6)
-    _ = network.add_edge(next, concourse, transit: 15, capacity: 6)
-    section = network.add_node(supply: crowd, priority: if has_priorities { concourse } else { 0 })
-    _ = network.add_edge(section, concourse, transit: 20, capacity: 2)
-    if concourse % 8 == 0 {
-      _ = network.add_edge(concourse, street, transit: 10, capacity: 9)
-    }
-  }
-
-  network
-}
+import /support/variations { with_priorities }
+import /support/venues { stadium }
 
 fn check(network: Network) {
   :finished(found) = give_directions(network, 1000) else panic("it didn't finish")
@@ -33,9 +16,11 @@ fn check(network: Network) {
 }
 
 fn main() {
-  for has_priorities in [false, true] {
-    network = stadium(sections: 64, crowd: 900, has_priorities)
+  plain = stadium(sections: 64, crowd: 900)
 
+  // The sections come after the concourse and the exit, and each is more urgent than the last.
+  priorities = List.filled(65, 0) + List.filled_by(64, section => Int(section))
+  for network in [plain, with_priorities(plain, priorities)] {
     // It takes about a second.
     tasks.isolated(tasks.Limits { cpu: :total(60s) }, () => check(network))
   }

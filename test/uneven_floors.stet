@@ -1,8 +1,9 @@
 // Holds `solve` to its time on floors whose capacities aren't round numbers.
 
-import quickest { Network }
+import quickest { Network, Node }
 import random
-import /bench/floors { floor, in_uneven_thousandths }
+import /support/variations { in_uneven_thousandths, rebuilt }
+import /support/venues { floor }
 import ./support/timed { schedule_within }
 
 fn check_a_few_halls() {
@@ -13,20 +14,18 @@ fn check_a_few_halls() {
 
 // Another such floor, counted in these parts of a unit, with a fraction added to every quantity.
 fn random_floor(seed: u64, parts: Int) -> Network {
-  var network = Network.new(), rng = random.new(seed)
+  var rng = random.new(seed)
   round = floor(side: 30, spacing: 180 + rng.below(40), crowd: 8000, exit_count: 4, seed)
-  for node in round.nodes {
-    fraction = rng.below(parts)
-    supply = if node.supply > 0 { node.supply * parts + fraction } else { 0 }
-    limit = node.waiting_limit.map(units => units * parts + fraction)
-    _ = if node.is_exit { network.add_exit() } else { network.add_node(supply, limit) }
-  }
-
-  for edge in round.edges {
-    _ = network.add_edge(edge.from, edge.to, edge.transit, edge.capacity * parts + rng.below(parts))
-  }
-
-  network
+  fractions = round.nodes.map(_ => rng.below(parts))
+  rebuilt(
+    round,
+    (node, place) => Node {
+      ..place,
+      supply: if place.supply > 0 { place.supply * parts + fractions[node] } else { 0 },
+      waiting_limit: place.waiting_limit.map(units => units * parts + fractions[node]),
+    },
+    (_, link) => link.capacity * parts + rng.below(parts),
+  )
 }
 
 fn main() {

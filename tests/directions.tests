@@ -2,7 +2,8 @@
 
 import quickest { FullEdge, Network, Route, Ticks, give_directions }
 import ./stewards { check_groups, check_routes }
-import ./venues { directions_for, group, travel_and_crossings, venue }
+import ./answers { directions_for, group, travel_and_crossings }
+import /support/venues { stadium, venue }
 
 test "nobody is sent to the side room and back" {
   network = venue(
@@ -140,25 +141,6 @@ test "directions that take no time need no horizon" {
   expect found.schedule.finish == 0 and found.bottleneck is none
   expect found.groups == [group(start: 0, units: 7, [(0, 0)], exit: 1, out_at: 0)]
   expect found.routes == [Route { start: 0, edges: [0], units: 7, first_departure: 0, last_out: 0 }]
-}
-
-// A ring of concourse nodes, each with its own section. Every eighth has a gate to the exit.
-fn stadium(sections: Int, crowd: Int) -> Network {
-  var network = Network.new()
-  for _ in 0..sections { _ = network.add_node(waiting_limit: 200) }
-  street = network.add_exit()
-  for concourse in 0..sections {
-    next = (concourse + 1) % sections
-    _ = network.add_edge(concourse, next, transit: 15, capacity: 6)
-    _ = network.add_edge(next, concourse, transit: 15, capacity: 6)
-    section = network.add_node(supply: crowd)
-    _ = network.add_edge(section, concourse, transit: 20, capacity: 2)
-    if concourse % 8 == 0 {
-      _ = network.add_edge(concourse, street, transit: 10, capacity: 9)
-    }
-  }
-
-  network
 }
 
 test "a stadium empties with no needless travel" {

@@ -9,7 +9,9 @@ import graph
 import quickest { Network, give_directions, solve }
 import random
 import ./stewards { check_groups, check_routes }
-import ./venues { directions_for, travel_and_crossings, venue }
+import ./answers { directions_for, travel_and_crossings }
+import /support/variations { scaled }
+import /support/venues { venue }
 
 // More than the crossings of any schedule here, so that travel always counts for more.
 const weight_of_travel = 1_000_000
@@ -94,21 +96,6 @@ test "directions agree with the plain version where there are long queues" {
   set_time_limit(120s)
   var rng = random.new(u64(each(0..10)))
   for _ in 0..20 { check(queuing_network(edit rng), 120) }
-}
-
-// Multiplies every quantity. A limit that no longer fits an Int was more than the supply anyway.
-fn scaled(small: Network, factor: Int) -> Network {
-  var large = Network.new()
-  for node in small.nodes {
-    limit = node.waiting_limit.map(units => units.saturating_mul(factor))
-    _ = if node.is_exit { large.add_exit() } else { large.add_node(node.supply * factor, limit) }
-  }
-
-  for edge in small.edges {
-    _ = large.add_edge(edge.from, edge.to, edge.transit, edge.capacity.saturating_mul(factor))
-  }
-
-  large
 }
 
 test "supplies that nearly fill an Int get directions that cost the same for each unit" {

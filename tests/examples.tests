@@ -1,7 +1,8 @@
 // Small networks whose answers were worked out by hand.
 
 import quickest { Bottleneck, FullEdge, FullNode, Network, Plan, Ticks, give_directions, solve }
-import ./venues { directions_for, venue }
+import ./answers { directions_for }
+import /support/venues { venue }
 
 fn plan_for(network: Network, horizon_limit: Int = 100) -> Plan {
   :finished(plan) = solve(network, horizon_limit) else panic("it didn't finish")

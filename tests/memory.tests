@@ -4,7 +4,8 @@
 import quickest { Network, give_directions, solve }
 import random
 import tasks
-import ./venues { venue, with_priorities }
+import /support/variations { with_priorities }
+import /support/venues { venue }
 
 // Returns the finish, and fails if the search needs more than 500 bytes for each copy of a node or
 // an edge, plus a megabyte.

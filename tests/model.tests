@@ -4,6 +4,7 @@
 import graph
 import quickest { Bottleneck, FullEdge, FullNode, Network, Schedule, Ticks, solve }
 import random
+import /support/variations { scaled }
 
 pub type Limit = supply(Size) | edge(Size) | node(Size) | unlimited
 pub data Arc { from: Int, to: Int, capacity: Int, limit: Limit, tick: Int }
@@ -289,24 +290,15 @@ test "multiplying every quantity by a trillion leaves the finish as it was" {
   var rng = random.new(u64(each(0..5)))
   for _ in 0..200 {
     small = random_network(edit rng)
-    var large = Network.new()
-    for node in small.nodes {
-      limit = node.waiting_limit.map(units => units * factor)
-      _ = if node.is_exit { large.add_exit() } else { large.add_node(node.supply * factor, limit) }
-    }
-
-    for edge in small.edges {
-      _ = large.add_edge(edge.from, edge.to, edge.transit, edge.capacity * factor)
-    }
-
+    large = scaled(small, factor)
     match solve(small, 100) {
       :finished(plan) => {
         curve = plan.schedule.delivered.map(units => units * factor)
-        expect solve(large, 100) is :finished(scaled) and scaled.schedule.delivered == curve
+        expect solve(large, 100) is :finished(answer) and answer.schedule.delivered == curve
       }
       :horizon_reached(found) => {
-        expect solve(large, 100) is :horizon_reached(scaled)
-          and scaled.at_most == found.at_most * factor
+        expect solve(large, 100) is :horizon_reached(answer)
+          and answer.at_most == found.at_most * factor
       }
     }
   }

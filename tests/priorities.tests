@@ -1,7 +1,9 @@
 // Directions for small networks with priorities, whose answers were worked out by hand.
 
 import quickest { FullEdge, Network, Ticks, give_directions, solve }
-import ./venues { directions_for, group, venue, with_priorities }
+import ./answers { directions_for, group }
+import /support/variations { with_priorities }
+import /support/venues { venue }
 
 // Both rooms have to empty at once, into a hall with a door for one.
 fn ward_and_office() -> Network {

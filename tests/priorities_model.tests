@@ -3,7 +3,8 @@
 import quickest { Network, give_directions, solve }
 import random
 import ./stewards { check_groups, check_routes }
-import ./venues { directions_for, with_priorities }
+import ./answers { directions_for }
+import /support/variations { with_priorities }
 import ./directions_model { mostly_instant_network }
 import ./model { crowded_network, random_network }
 

@@ -21,16 +21,6 @@ pub fn directions_within(limit: Duration, network: Network) -> Directions {
   })
 }
 
-// Has each room's supply and waiting limit, and then one exit. An edge is (from, to, transit,
-// capacity).
-pub fn venue(rooms: [(Int, Int?)], edges: [(Int, Int, Int, Int)]) -> Network {
-  var network = Network.new()
-  for (supply, waiting_limit) in rooms { _ = network.add_node(supply, waiting_limit) }
-  _ = network.add_exit()
-  for (from, to, transit, capacity) in edges { _ = network.add_edge(from, to, transit, capacity) }
-  network
-}
-
 pub fn check_curve(schedule: Schedule, finish: Size, out_by: fn(Int) -> Int) {
   if schedule.delivered != List.filled_by(finish + 1, tick => out_by(tick)) {
     panic("the arrival curve is wrong")

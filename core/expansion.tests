@@ -1,5 +1,5 @@
 import random
-import /tests/model { queuing_network }
+import /support/random_networks { queuing_network }
 
 // Only speed depends on this, so no answer would show that the paths had been lost.
 test "a steady flow's paths are kept from each tick to the next" {

@@ -1,17 +1,16 @@
 // Compares `give_directions` with `solve`, and with a plain version, which builds the whole network
 // of copies and gives it to the graph library's least-cost flow.
 
-import ./model {
-  Arc, arcs_until, check_fullness, check_schedule, copy_of, crowded_network, queuing_network,
-  random_network, sink, source,
-}
 import graph
 import quickest { Network, give_directions, solve }
 import random
+import ./model { Arc, arcs_until, check_fullness, check_schedule, copy_of, sink, source }
 import ./stewards { check_groups, check_routes }
 import ./answers { directions_for, travel_and_crossings }
+import /support/random_networks {
+  conveyor, crowded_network, mostly_instant_network, queuing_network, random_network,
+}
 import /support/variations { scaled }
-import /support/venues { venue }
 
 // More than the crossings of any schedule here, so that travel always counts for more.
 const weight_of_travel = 1_000_000
@@ -72,21 +71,6 @@ test "directions for generated networks of up to 50 nodes agree with the plain v
   check(crowded_network(edit rng), rng.below(60))
 }
 
-pub fn mostly_instant_network(edit rng: random.Rng) -> Network {
-  var network = Network.new()
-  _ = network.add_exit()
-  for _ in 1..12 {
-    supply = if rng.below(3) == 0 { rng.below(30) } else { 0 }
-    _ = network.add_node(supply, if rng.below(2) == 0 { max(supply - 1, 0) } else { none })
-  }
-
-  for _ in 0..60 {
-    _ = network.add_edge(rng.below(12), rng.below(12), rng.below(5) / 4, 1 + rng.below(4))
-  }
-
-  network
-}
-
 test "directions agree with the plain version where most edges take no time" {
   var rng = random.new(u64(each(0..10)))
   for _ in 0..30 { check(mostly_instant_network(edit rng), 60) }
@@ -121,23 +105,6 @@ test "supplies that nearly fill an Int get directions that cost the same for eac
     least = travel_and_crossings(small, expected.schedule)
     expect travel == i128(least.0) * factor and crossings == i128(least.1) * factor
   }
-}
-
-// Feeders that can hold a few units spill onto a loop that can't, which makes the search leap.
-fn conveyor(edit rng: random.Rng) -> Network {
-  feeders = 2 + rng.below(4)
-  var rooms: List<(Int, Int?)> = [(0, 0), (0, rng.below(4) / 3)]
-  var edges: List<(Int, Int, Int, Int)> = [
-    (0, 1, 1, 200),
-    (1, 0, 1 + rng.below(2), 200),
-    (0, feeders + 2, 1, 1),
-  ]
-  for feeder in 2..feeders + 2 {
-    rooms.push((20 + rng.below(20), rng.below(15)))
-    edges.push((feeder, rng.below(2), rng.below(2), 40))
-  }
-
-  venue(rooms, edges)
 }
 
 test "directions for conveyors have the least cost, even with supplies that nearly fill an Int" {

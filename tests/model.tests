@@ -4,6 +4,9 @@
 import graph
 import quickest { Bottleneck, FullEdge, FullNode, Network, Schedule, Ticks, solve }
 import random
+import /support/random_networks {
+  crowded_network, larger_network, network_with_instant_loops, queuing_network, random_network,
+}
 import /support/variations { scaled }
 
 pub type Limit = supply(Size) | edge(Size) | node(Size) | unlimited
@@ -220,25 +223,6 @@ fn check(network: Network, horizon_limit: Int) {
   }
 }
 
-// It may have loops, parallel edges, closed edges, edges out of exits and overfull nodes.
-pub fn random_network(edit rng: random.Rng) -> Network {
-  var network = Network.new()
-  for _ in 0..1 + rng.below(8) {
-    supply = if rng.below(2) == 0 { rng.below(12) } else { 0 }
-    _ = network.add_node(supply, if rng.below(2) == 0 { rng.below(6) } else { none })
-  }
-
-  for _ in 0..1 + rng.below(2) { _ = network.add_exit() }
-
-  size = network.nodes.size
-  transits = 1 + rng.below(6)
-  for _ in 0..size + rng.below(5 * size) {
-    _ = network.add_edge(rng.below(size), rng.below(size), rng.below(transits), rng.below(5))
-  }
-
-  network
-}
-
 test "random networks agree with the plain version" {
   var rng = random.new(u64(each(0..20)))
   for _ in 0..200 { check(random_network(edit rng), rng.below(30)) }
@@ -263,19 +247,10 @@ test "with no horizon limit, a search finishes or shows that it never can" {
 test "nothing is sent round a loop that takes no time" {
   var rng = random.new(u64(each(0..10)))
   for _ in 0..100 {
-    var network = Network.new()
-    _ = network.add_exit()
-    for _ in 1..16 {
-      _ = network.add_node(if rng.below(4) == 0 { rng.below(60) } else { 0 })
-    }
-
-    for _ in 0..70 {
-      _ = network.add_edge(rng.below(16), rng.below(16), rng.below(5) / 4, 1 + rng.below(4))
-    }
-
+    network = network_with_instant_loops(edit rng)
     :finished(plan) = solve(network, 200) else continue
     for row in plan.schedule.departures {
-      var instant = List.filled(16, List<Int>())
+      var instant = List.filled(network.nodes.size, List<Int>())
       for edge, link in network.edges {
         if link.transit == 0 and row[edge] > 0 { instant[link.from].push(link.to) }
       }
@@ -305,71 +280,17 @@ test "multiplying every quantity by a trillion leaves the finish as it was" {
 }
 
 test "larger networks, over many ticks, agree with the plain version" {
-  var network = Network.new(), rng = random.new(u64(each(0..4)))
-  for _ in 0..2 { _ = network.add_exit() }
-  for _ in 2..60 {
-    supply = if rng.below(5) == 0 { rng.below(400) } else { 0 }
-    node = network.add_node(supply, waiting_limit: supply + rng.below(4))
-    for _ in 0..2 {
-      other = rng.below(node)
-      _ = network.add_edge(node, other, rng.below(6), 1 + rng.below(5))
-      _ = network.add_edge(other, node, rng.below(6), 1 + rng.below(5))
-    }
-  }
-
+  var rng = random.new(u64(each(0..4)))
+  network = larger_network(edit rng)
   :finished(plan) = solve(network, 10_000) else panic("it didn't finish")
   expect most_out_by(network, plan.schedule.finish) == network.total_supply
   check_bottleneck(network, plan.bottleneck else panic("there's no bottleneck"))
-}
-
-// Most nodes have a way out, and little room to wait, so paths have to reroute earlier units.
-pub fn crowded_network(edit rng: random.Rng) -> Network {
-  var network = Network.new()
-  for _ in 0..1 + rng.below(3) { _ = network.add_exit() }
-  for _ in 0..20 + rng.below(30) {
-    supply = if rng.below(4) == 0 { rng.below(30) } else { 0 }
-    limit = if rng.below(4) == 0 { none } else { max(supply + rng.below(5) - 1, 0) }
-    node = network.add_node(supply, limit)
-    _ = network.add_edge(node, rng.below(node), rng.below(4), 1 + rng.below(4))
-  }
-
-  size = network.nodes.size
-  for _ in 0..2 * size {
-    _ = network.add_edge(rng.below(size), rng.below(size), rng.below(4), rng.below(4))
-  }
-
-  network
 }
 
 test "generated networks of up to 50 nodes agree with the plain version at every tick" (seed: u64) {
   set_time_limit(120s)
   var rng = random.new(seed)
   check(crowded_network(edit rng), rng.below(60))
-}
-
-// A few large crowds share narrow doors. Some rooms start over their limit, and some hold nobody.
-pub fn queuing_network(edit rng: random.Rng) -> Network {
-  var network = Network.new()
-  rooms = 2 + rng.below(5)
-  for _ in 0..rooms {
-    supply = rng.below(2) * rng.below(120)
-    limits: List<Int?> = [none, none, supply, max(supply - rng.below(40), 0)]
-    _ = network.add_node(supply, limits[rng.below(4)])
-  }
-
-  for room in 1..rooms {
-    (other, transit) = (rng.below(room), rng.below(4))
-    capacity = if rng.below(2) == 0 { 100 } else { 1 + rng.below(3) }
-    _ = network.add_edge(room, other, transit, capacity)
-    if rng.below(4) > 0 { _ = network.add_edge(other, room, transit, capacity) }
-  }
-
-  street = network.add_exit()
-  for room in [0, rng.below(rooms)] {
-    _ = network.add_edge(room, street, rng.below(3), 1 + rng.below(2))
-  }
-
-  network
 }
 
 test "networks with long queues agree with the plain version, whether or not they finish" {

@@ -1,20 +1,11 @@
 // Holds priorities to their rules, on random networks.
 
-import quickest { Network, give_directions, solve }
+import quickest { give_directions, solve }
 import random
 import ./stewards { check_groups, check_routes }
 import ./answers { directions_for }
+import /support/random_networks { network_of_any_kind }
 import /support/variations { with_priorities }
-import ./directions_model { mostly_instant_network }
-import ./model { crowded_network, random_network }
-
-fn network_of_any_kind(edit rng: random.Rng) -> Network {
-  match rng.below(3) {
-    0 => random_network(edit rng)
-    1 => crowded_network(edit rng)
-    else => mostly_instant_network(edit rng)
-  }
-}
 
 // There are only a few, so that ties are common.
 fn any_priority(edit rng: random.Rng) -> Int { [0, 1, 2, Int.max_value()][rng.below(4)] }

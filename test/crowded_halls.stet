@@ -2,9 +2,7 @@
 
 import quickest { Network }
 import random
-import ./support/timed {
-  a_few_seconds, check_cost, check_curve, directions_within, schedule_within,
-}
+import /support/timed { a_few_seconds, check_cost, check_curve, directions_within, plan_within }
 import /support/venues { venue }
 
 fn check_many_rooms_and_one_hall() {
@@ -14,7 +12,7 @@ fn check_many_rooms_and_one_hall() {
   edges.push((2000, 2001, 1, 10))
   network = venue(rooms, edges)
   check_curve(
-    schedule_within(a_few_seconds, network),
+    plan_within(a_few_seconds, network).schedule,
     finish: 2001,
     tick => max(10 * (tick - 1), 0),
   )
@@ -52,7 +50,7 @@ fn check_six_rooms(rooms: [(Int, Int?)], passages: [(Int, Int, Int)], doors: [(I
   edges.append(edges.map(((from, to, transit, capacity)) => (to, from, transit, capacity)))
   for at, (transit, capacity) in doors { edges.push((5 * at, 6, transit, capacity)) }
 
-  _ = schedule_within(a_few_seconds, venue(rooms, edges))
+  _ = plan_within(a_few_seconds, venue(rooms, edges))
 }
 
 // These were found among random ones.

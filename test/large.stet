@@ -1,8 +1,8 @@
 // Solves networks of the largest sizes that the README gives, whose answers are known by
 // arithmetic.
 
-import quickest { FullEdge, Network, Ticks, solve }
-import tasks
+import quickest { FullEdge, Network, Ticks }
+import /support/timed { check_curve, plan_within }
 
 // A hundred rows of a hundred full rooms. Together they can feed the one door faster than it lets
 // units out.
@@ -36,22 +36,25 @@ fn long_queue() -> Network {
 fn check(name: Str, network: Network) {
   door = network.edges[0]
   finish = 1 + network.total_supply.ceil_div(door.capacity)
-  :finished(plan) = solve(network, Int.max_value()) else panic("{name} didn't finish")
-  curve =
-    List.filled_by(finish + 1, tick => ((tick - 1) * door.capacity).clamp(0, network.total_supply))
-  if plan.schedule.delivered != curve { panic("{name} has the wrong arrival curve") }
+
+  // Each takes under a second. If the searches weren't guided, the district would take over a
+  // minute.
+  plan = plan_within(20s, network, horizon_limit: Int.max_value())
+  check_curve(
+    plan.schedule,
+    finish,
+    tick => ((tick - 1) * door.capacity).clamp(0, network.total_supply),
+  )
 
   ticks = Ticks { first: 2 - door.transit, last: finish - 1 - door.transit }
   found = plan.bottleneck else panic("{name} has no bottleneck")
-  if found.full_edges != [FullEdge { edge: 0, ticks }] or found.at_most != curve[finish - 1] {
+  if found.full_edges != [FullEdge { edge: 0, ticks }]
+      or found.at_most != plan.schedule.delivered[finish - 1] {
     panic("{name} has the wrong bottleneck")
   }
 }
 
 fn main() {
-  // Each takes under a second. If the searches weren't guided, the district would take over a
-  // minute.
-  limits = tasks.Limits { cpu: :total(20s) }
-  tasks.isolated(limits, () => check("the district", district()))
-  tasks.isolated(limits, () => check("the long queue", long_queue()))
+  check("the district", district())
+  check("the long queue", long_queue())
 }

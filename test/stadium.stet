@@ -1,19 +1,10 @@
 // Gives directions for a stadium of 57,600, with priorities and without. Each may take a minute at
 // most.
 
-import quickest { Network, give_directions }
-import tasks
+import /support/timed { directions_within }
+import /support/travel { travel_and_crossings_of_routes }
 import /support/variations { with_priorities }
 import /support/venues { stadium }
-
-fn check(network: Network) {
-  :finished(found) = give_directions(network, 1000) else panic("it didn't finish")
-  if found.schedule.finish != 846 { panic("it finished at tick {found.schedule.finish}") }
-
-  travel =
-    found.routes.sum(route => route.units * route.edges.sum(edge => network.edges[edge].transit))
-  if travel != 3_456_000 { panic("its routes' travel is {travel}") }
-}
 
 fn main() {
   plain = stadium(sections: 64, crowd: 900)
@@ -22,6 +13,10 @@ fn main() {
   priorities = List.filled(65, 0) + List.filled_by(64, section => Int(section))
   for network in [plain, with_priorities(plain, priorities)] {
     // It takes about a second.
-    tasks.isolated(tasks.Limits { cpu: :total(60s) }, () => check(network))
+    found = directions_within(60s, network, horizon_limit: 1000)
+    if found.schedule.finish != 846 { panic("it finished at tick {found.schedule.finish}") }
+
+    (travel, _) = travel_and_crossings_of_routes(network, found.routes)
+    if travel != 3_456_000 { panic("its routes' travel is {travel}") }
   }
 }

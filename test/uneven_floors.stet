@@ -4,11 +4,11 @@ import quickest { Network, Node }
 import random
 import /support/variations { in_uneven_thousandths, rebuilt }
 import /support/venues { floor }
-import ./support/timed { schedule_within }
+import /support/timed { plan_within }
 
 fn check_a_few_halls() {
   network = in_uneven_thousandths(floor(side: 30, spacing: 200, crowd: 8000, exit_count: 4))
-  finish = schedule_within(30s, network).finish
+  finish = plan_within(30s, network).schedule.finish
   if finish != 709 { panic("it finished at tick {finish}") }
 }
 
@@ -30,7 +30,7 @@ fn random_floor(seed: u64, parts: Int) -> Network {
 
 fn main() {
   for seed, parts in [1_000_000_000_000, 100] {
-    _ = schedule_within(60s, random_floor(u64(seed), parts))
+    _ = plan_within(60s, random_floor(u64(seed), parts))
   }
 
   check_a_few_halls()

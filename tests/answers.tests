@@ -1,6 +1,6 @@
 // Shorthands for getting directions, and for writing the ones that a test expects.
 
-import quickest { Directions, Group, Network, Schedule, Step, give_directions }
+import quickest { Directions, Group, Network, Step, give_directions }
 
 pub fn directions_for(network: Network, horizon_limit: Int = 1000) -> Directions {
   :finished(directions) = give_directions(network, horizon_limit) else panic("it didn't finish")
@@ -10,16 +10,4 @@ pub fn directions_for(network: Network, horizon_limit: Int = 1000) -> Directions
 // A step is (edge, tick).
 pub fn group(start: Size, units: Int, steps: [(Size, Size)], exit: Size, out_at: Int) -> Group {
   Group { start, units, steps: steps.map(((edge, tick)) => Step { edge, tick }), exit, out_at }
-}
-
-pub fn travel_and_crossings(network: Network, schedule: Schedule) -> (Int, Int) {
-  var travel = 0, crossings = 0
-  for row in schedule.departures {
-    for edge, units in row {
-      travel += units * network.edges[edge].transit
-      crossings += units
-    }
-  }
-
-  (travel, crossings)
 }

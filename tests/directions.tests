@@ -2,7 +2,8 @@
 
 import quickest { FullEdge, Network, Route, Ticks, give_directions }
 import ./stewards { check_groups, check_routes }
-import ./answers { directions_for, group, travel_and_crossings }
+import ./answers { directions_for, group }
+import /support/travel { travel_and_crossings }
 import /support/venues { stadium, venue }
 
 test "nobody is sent to the side room and back" {

@@ -6,17 +6,18 @@ import quickest { Network, give_directions, solve }
 import random
 import ./model { Arc, arcs_until, check_fullness, check_schedule, copy_of, sink, source }
 import ./stewards { check_groups, check_routes }
-import ./answers { directions_for, travel_and_crossings }
+import ./answers { directions_for }
 import /support/random_networks {
   conveyor, crowded_network, mostly_instant_network, queuing_network, random_network,
 }
+import /support/travel { travel_and_crossings }
 import /support/variations { scaled }
 
 // More than the crossings of any schedule here, so that travel always counts for more.
 const weight_of_travel = 1_000_000
 
 // The least travel, and then the fewest crossings, of any schedule with this arrival curve.
-fn least_cost(network: Network, curve: [Int]) -> (Int, Int) {
+fn least_cost(network: Network, curve: [Int]) -> (i128, i128) {
   // A tick's deliveries gather at one more node, which lets through just what the curve says.
   first_gate = copy_of(network, 0, curve.size)
   var arcs = arcs_until(network, curve.size - 1)
@@ -94,16 +95,8 @@ test "supplies that nearly fill an Int get directions that cost the same for eac
     check_routes(found)
     expect found.schedule.delivered == expected.schedule.delivered.map(units => units * factor)
 
-    var travel: i128 = 0, crossings: i128 = 0
-    for row in found.schedule.departures {
-      for edge, units in row {
-        travel += i128(units) * small.edges[edge].transit
-        crossings += units
-      }
-    }
-
-    least = travel_and_crossings(small, expected.schedule)
-    expect travel == i128(least.0) * factor and crossings == i128(least.1) * factor
+    (travel, crossings) = travel_and_crossings(small, expected.schedule)
+    expect travel_and_crossings(large, found.schedule) == (travel * factor, crossings * factor)
   }
 }
 

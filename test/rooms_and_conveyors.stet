@@ -2,7 +2,7 @@
 
 import quickest { Network }
 import random
-import ./support/timed { a_few_seconds, check_cost, check_curve, directions_within }
+import /support/timed { a_few_seconds, check_cost, check_curve, directions_within }
 import /support/venues { venue }
 
 fn check_three_rooms() {

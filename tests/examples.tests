@@ -166,6 +166,9 @@ test "the README's example gives what it prints" {
   expect plan.schedule.departures.map(row => row[stairs]) == [3, 3, 3, 1, 0, 0, 0]
   expect plan.schedule.delivered == [0, 0, 0, 3, 6, 9, 10]
   expect plan.bottleneck is some(found) and found.full_edges == [full_edge(door, 2, 4)]
+
+  [route] = directions_for(network, 100).routes else panic("there should be one route")
+  expect route.units == 10 and route.start == hall and route.edges == [stairs, door]
 }
 
 test "of two equally tight doors, the one nearer the exit is the bottleneck" {

@@ -106,6 +106,7 @@ fn Expansion.gather(edit self, network: Network, budget: u64) {
   claim never panics except [out_of_search_numbers]
   claim terminates
   claim @is_settled(network, @flow.horizon() - 1) and @flow.follows_from(network, old @flow)
+  claim @meter.has_just_gathered
 
   places = @search.survey(network, @flow, budget)
   @meter.note_gathering(@search.work())

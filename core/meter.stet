@@ -46,6 +46,8 @@ pub fn Meter.spend(edit self, work: u64) { @spent = @spent.saturating_add(work) 
 // The work that a gathering may do, if one is due. A path is always sent between two gatherings,
 // since they may deliver nothing, and the tick has to end.
 pub fn Meter.budget(self) -> u64? {
+  claim if @has_just_gathered { result is none }
+
   is_due = @is_overspent() and @is_guided() and not @has_just_gathered
   if is_due { @spent.saturating_mul(reach) } else { none }
 }

@@ -133,8 +133,10 @@ pub fn solve(network: Network, horizon_limit: Int) -> Outcome fails InvalidInput
 
   var expansion = Expansion.new(network), next_look = 0
   loop {
-    // Every tick so far delivered all that it could, and left some supply behind.
+    // Every tick so far delivered all that it could.
     invariant expansion.is_settled(network, expansion.flow.horizon())
+
+    // None of them got everything out, so the first that does is the earliest finish.
     invariant expansion.flow.sent.is_empty() or expansion.flow.undelivered > 0
     decreases horizon_limit - expansion.flow.horizon()
 

@@ -112,7 +112,6 @@ fn Expansion.gather(edit self, network: Network, budget: u64) {
   @meter.note_gathering(@search.work())
   @gathering.run(network, edit @flow, places)
   proof stays_best(network, old @flow, @flow, @flow.horizon() - 1)
-  proof paths_stay_paths(network, old @flow, @flow, @flow.horizon(), @paths)
 }
 
 // A minimum cut for tick `last`, which is the last that left some supply undelivered.

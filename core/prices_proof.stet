@@ -415,8 +415,6 @@ proof fn Contest.leads_on_edge(self, tick: Int, edge: Int) {
   claim is_not_negative(@lead_on(:travel, tick, edge), @lead_on(:crossings, tick, edge))
 
   link = @network.edges[edge]
-  prove rules.keeps_capacities(@network, @ours, tick)
-    and rules.keeps_capacities(@network, @theirs, tick)
   if tick + link.transit >= @prices.rows.size {
     // The check skips these departures, since neither timetable can make them and still finish.
     nothing_arrives_late(@network, @ours, @prices.rows.size - 1, tick, edge)
@@ -499,7 +497,6 @@ proof fn nothing_arrives_late(
     each => rules.units_on(network, timetable, last, each),
   )
   first = last + 1 - network.edges[edge].transit
-  range_list_join(tick, tick + 1, last + 1)
   prove range_list(first, tick).sum(start => sent(timetable, start, edge)) >= 0
 }
 

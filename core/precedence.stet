@@ -12,12 +12,12 @@ import ./ways { rank_ways_out }
 
 // What units compete for at a node. Those that got there in the same tick compete to leave sooner.
 // Those that leave in the same tick compete for a shorter way out, by these ranks of the edges.
-type Contest = leaving_sooner | shorter_way(List<Size>)
+type Race = leaving_sooner | shorter_way(List<Size>)
 
 // How one step of a group fares. Its rivals have the same node and heat, and a low score is better.
-type Entry { node: Size, heat: Int, score: Int }
+type Showing { node: Size, heat: Int, score: Int }
 
-fn Contest.entry(self, network: Network, group: Group, at: Size) -> Entry {
+fn Race.showing(self, network: Network, group: Group, at: Size) -> Showing {
   claim at < group.steps.size and result.node == node_after(network, group, at)
   claim result.heat == @heat_of(tick_after(network, group, at), group.steps[at])
   claim @score_of(group.steps[at]) == result.score
@@ -31,20 +31,20 @@ fn Contest.entry(self, network: Network, group: Group, at: Size) -> Entry {
 
   step = group.steps[at]
   match self {
-    :leaving_sooner => Entry { node, heat: arrived + 1, score: step.tick }
-    :shorter_way(ranks) => Entry { node, heat: step.tick, score: ranks[step.edge] }
+    :leaving_sooner => Showing { node, heat: arrived + 1, score: step.tick }
+    :shorter_way(ranks) => Showing { node, heat: step.tick, score: ranks[step.edge] }
   }
 }
 
 // Heats are numbered from 0, and a node's own supply arrived at tick -1.
-spec fn Contest.heat_of(self, arrived: Int, step: Step) -> Int {
+spec fn Race.heat_of(self, arrived: Int, step: Step) -> Int {
   match self {
     :leaving_sooner => arrived + 1
     :shorter_way(_) => step.tick
   }
 }
 
-spec fn Contest.score_of(self, step: Step) -> Int? {
+spec fn Race.score_of(self, step: Step) -> Int? {
   match self {
     :leaving_sooner => step.tick
     :shorter_way(ranks) => try ranks.get(step.edge)
@@ -52,21 +52,21 @@ spec fn Contest.score_of(self, step: Step) -> Int? {
 }
 
 // `worst[node][heat]` is the highest score there, of the groups that have been noted.
-fn Contest.note(self, network: Network, edit worst: List<List<Int>>, group: Group) {
+fn Race.note(self, network: Network, edit worst: List<List<Int>>, group: Group) {
   claim @is_noted(network, worst, group) and are_no_lower(old worst, worst)
 
   for at in 0..group.steps.size {
-    entry = @entry(network, group, at)
-    edit score = worst[entry.node][entry.heat]
-    score = max(score, entry.score)
+    showing = @showing(network, group, at)
+    edit score = worst[showing.node][showing.heat]
+    score = max(score, showing.score)
   }
 }
 
-spec fn Contest.is_noted(self, network: Network, worst: [List<Int>], group: Group) -> Bool {
+spec fn Race.is_noted(self, network: Network, worst: [List<Int>], group: Group) -> Bool {
   every at in 0..group.steps.size { @is_step_noted(network, worst, group, at) }
 }
 
-spec fn Contest.is_step_noted(
+spec fn Race.is_step_noted(
   self,
   network: Network,
   worst: [List<Int>],
@@ -96,12 +96,12 @@ pub fn check_priorities(network: Network, ticks: Size, groups: [Group]) -> Bool 
     follows_priorities(network, groups) and spares_the_urgent(network, groups)
   }
 
-  Contest.leaving_sooner.check(network, ticks, groups)
-    and Contest.shorter_way(rank_ways_out(network)).check(network, ticks, groups)
+  Race.leaving_sooner.check(network, ticks, groups)
+    and Race.shorter_way(rank_ways_out(network)).check(network, ticks, groups)
 }
 
 // Says whether no group beats a more urgent one. It goes through them most urgent first.
-fn Contest.check(self, network: Network, ticks: Size, groups: [Group]) -> Bool {
+fn Race.check(self, network: Network, ticks: Size, groups: [Group]) -> Bool {
   claim if result {
     every one in groups {
       every other in groups {
@@ -142,7 +142,7 @@ fn Contest.check(self, network: Network, ticks: Size, groups: [Group]) -> Bool {
   true
 }
 
-fn Contest.beats_any_noted(self, network: Network, worst: [List<Int>], group: Group) -> Bool {
+fn Race.beats_any_noted(self, network: Network, worst: [List<Int>], group: Group) -> Bool {
   claim if not result {
     every other: Group {
       if @is_noted(network, worst, other) { @never_beats(network, group, other) }
@@ -150,15 +150,15 @@ fn Contest.beats_any_noted(self, network: Network, worst: [List<Int>], group: Gr
   }
 
   for at in 0..group.steps.size {
-    entry = @entry(network, group, at)
-    if entry.score < worst[entry.node][entry.heat] { return true }
+    showing = @showing(network, group, at)
+    if showing.score < worst[showing.node][showing.heat] { return true }
   }
 
   false
 }
 
 // Wherever the two are rivals, `group` has no lower a score.
-spec fn Contest.never_beats(self, network: Network, group: Group, other: Group) -> Bool {
+spec fn Race.never_beats(self, network: Network, group: Group, other: Group) -> Bool {
   every at, step in group.steps {
     every other_at, other_step in other.steps {
       if node_after(network, group, at) == node_after(network, other, other_at)
@@ -193,9 +193,9 @@ fn check_turns(network: Network, turns: [List<Int>], group: Group) -> Bool {
   }
 
   for at in 0..group.steps.size {
-    entry = Contest.leaving_sooner.entry(network, group, at)
-    (arrived, left) = (entry.heat - 1, entry.score)
-    if arrived >= 0 and left < turns[entry.node][arrived] { return false }
+    showing = Race.leaving_sooner.showing(network, group, at)
+    (arrived, left) = (showing.heat - 1, showing.score)
+    if arrived >= 0 and left < turns[showing.node][arrived] { return false }
   }
 
   true
@@ -218,12 +218,12 @@ spec fn is_ahead_of_turns(network: Network, turns: [List<Int>], group: Group) ->
 fn find_turns(network: Network, ticks: Size, groups: [Group]) -> List<List<Int>> {
   claim every group in groups { is_ahead_of_turns(network, result, group) }
 
-  contest = Contest.leaving_sooner
+  race = Race.leaving_sooner
   var worst = List.filled(network.nodes.size, List.filled(ticks + 1, 0))
   for done, group in groups {
-    invariant every noted in groups[..done] { contest.is_noted(network, worst, noted) }
+    invariant every noted in groups[..done] { race.is_noted(network, worst, noted) }
 
-    contest.note(network, edit worst, group)
+    race.note(network, edit worst, group)
   }
 
   for node in 0..worst.size { carry_forward(edit worst[node]) }

@@ -4,7 +4,8 @@ import quickest { Directions, Network, Plan, Schedule, give_directions, solve }
 import tasks
 import ./travel { travel_and_crossings_of_routes }
 
-// Calls that are held to this take four seconds or less, so a slower machine has room to spare.
+// Scripts run on a development build, which can take twice as long as `stet build`'s. Most calls
+// have plenty of room, but on a slow machine the last of crowded_halls.stet comes close to this.
 pub const a_few_seconds = 15s
 
 pub fn plan_within(limit: Duration, network: Network, horizon_limit: Int = 1_000_000) -> Plan {
